@@ -1,0 +1,15 @@
+# Notes
+
+## Open questions
+- **Which days are "between" a start and a result?** We count the start and not the result. That's the only way to count that keeps rule 1 when 0 days are added to a Saturday, without going back in time. So Friday + 1 is Monday, Saturday + 0 is Monday, and Saturday + 1 is Tuesday.
+- **What does a delay count from?** We count from the day that the step before it succeeded, and for the first step from the day after the due date. So a late notice doesn't shorten the owner's time to act, but it does put off quarantine.
+- **Does a failing step hold up the rest?** We say yes, for every step. If the manager's copy keeps failing, quarantine waits for it.
+- **Does a calibration stop the ladder for good?** It does until the lab gives the instrument its next due date, which starts a new ladder from the first step.
+
+## Rules that must always hold
+1. Adding n working days to a date gives a working day, with exactly n working days between the start and the result.
+2. An instrument is never quarantined before its owner's notice has succeeded.
+3. Once a calibration is recorded, no later step runs for that instrument.
+4. A step whose handler fails is retried, and never counts as done until its handler succeeds.
+5. Nobody is chased early: no step runs until the instrument is overdue and the step's delay has passed.
+6. A step that has succeeded doesn't run again for the same due date.

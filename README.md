@@ -1,0 +1,3 @@
+# recall
+
+A package that chases instruments which are past their calibration due date. SPEC.md describes it.
