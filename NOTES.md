@@ -13,3 +13,8 @@
 4. A step whose handler fails is retried, and never counts as done until its handler succeeds.
 5. Nobody is chased early: no step runs until the instrument is overdue and the step's delay has passed.
 6. A step that has succeeded doesn't run again for the same due date.
+
+## Other rules
+- Instrument ids are compared exactly, so `Scale` isn't `scale`. Recording a calibration for an id that isn't watched fails, and so does removing it.
+- A calibration stops the ladder whether it's early or late. One that's no newer than the instrument's last is refused.
+- After a calibration, `watch` refuses the due date that it settled, and any date on or before the calibration. To undo a calibration that was recorded by mistake, remove the instrument and watch it again.

@@ -1,0 +1,92 @@
+// The instruments that a lab watches, with their due dates and calibrations.
+
+must only panic explicitly
+
+import time { Date }
+
+// `settled_due` is the due date that the instrument had when this was recorded.
+pub data Calibration { on: Date, settled_due: Date }
+
+pub type Instrument { pub readonly due: Date, pub readonly last_calibration: Calibration? = none }
+
+// Whether a calibration has been recorded since the instrument was given its due date.
+pub fn Instrument.is_calibrated(self) -> Bool { @has_settled(@due) }
+
+// Whether the last calibration has dealt with this due date.
+fn Instrument.has_settled(self, due: Date) -> Bool {
+  @last_calibration is some(calibration)
+    and (due == calibration.settled_due or due <= calibration.on)
+}
+
+pub type WatchError = unknown_instrument(Text) | already_calibrated(id: Text, on: Date)
+
+WatchError is Shown {
+  fn text(self) -> Text {
+    match self {
+      :unknown_instrument(id) => "{id} isn't on the watchlist"
+      :already_calibrated(id, on) => "{id} was already calibrated on {on}"
+    }
+  }
+}
+
+pub type Watchlist { instruments: Map<Text, Instrument> }
+
+pub fn Watchlist.new() -> Watchlist { Watchlist { instruments: Map() } }
+
+pub fn Watchlist.get(self, id: Str) -> read Instrument? { @instruments.get(id) }
+
+// Lists the instruments in the order that they were first watched.
+pub fn Watchlist.ids(self) -> List<Text> { @instruments.keys() }
+
+// Sets an instrument's due date. Giving the same one again changes nothing, and another one starts
+// the ladder afresh. It refuses a date that the last calibration has dealt with, or a stale row
+// from the asset register would bring a stopped ladder back.
+pub fn Watchlist.watch(edit self, id: Str, due: Date) fails WatchError {
+  claim fails == ((old self).get(id) is some(was) and was.has_settled(due))
+  claim if fails { identical(self, old self) }
+  claim if succeeds {
+    @get(id) is some(now) and now.due == due and not now.is_calibrated()
+  }
+
+  claim is_same_apart_from(id, old self, self)
+
+  edit instrument = @instruments.get_or_insert(id, Instrument { due })
+  if instrument.last_calibration is some(calibration) and instrument.has_settled(due) {
+    fail :already_calibrated(id, calibration.on)
+  }
+
+  if instrument.due != due {
+    instrument = Instrument { due, last_calibration: instrument.last_calibration }
+  }
+}
+
+// Stops the instrument's ladder, until `watch` gives it its next due date. It refuses a calibration
+// that's no newer than the last, or replaying last year's would stop this year's ladder.
+pub fn Watchlist.record_calibration(edit self, id: Str, on: Date) fails WatchError {
+  claim succeeds
+    == ((old self).get(id) is some(was)
+      and not (was.last_calibration is some(last) and on <= last.on))
+  claim if fails { identical(self, old self) }
+  claim if succeeds { @get(id) is some(now) and now.is_calibrated() }
+  claim is_same_apart_from(id, old self, self)
+
+  edit instrument = @instruments.get(id) else fail :unknown_instrument(id)
+  if instrument.last_calibration is some(last) and on <= last.on {
+    fail :already_calibrated(id, last.on)
+  }
+
+  instrument.last_calibration = Calibration { on, settled_due: instrument.due }
+}
+
+// Forgets all about an instrument, such as one that's been scrapped.
+pub fn Watchlist.remove(edit self, id: Str) fails WatchError {
+  claim @get(id) is none
+  claim is_same_apart_from(id, old self, self)
+
+  if not @instruments.has(id) { fail :unknown_instrument(id) }
+  @instruments.retain((other, _) => other != id)
+}
+
+pub spec fn is_same_apart_from(id: Str, earlier: Watchlist, later: Watchlist) -> Bool {
+  every other: Text { other == id or later.get(other) == earlier.get(other) }
+}

@@ -1,0 +1,59 @@
+import ./dates { date, march }
+
+fn scale_due_on(due: Date) -> Watchlist {
+  var watchlist = Watchlist.new()
+  watchlist.watch("scale", due)
+  watchlist
+}
+
+test "a calibration holds until the next due date is given" {
+  var watchlist = scale_due_on(march(5))
+  expect watchlist.get("scale")?.is_calibrated() == false
+  watchlist.record_calibration("scale", march(9))
+  expect watchlist.get("scale")?.is_calibrated() == true
+  watchlist.watch("scale", date("2028-03-09"))
+  expect watchlist.get("scale")?.is_calibrated() == false
+}
+
+test "a stale due date can't undo a calibration, whether that was early or late" {
+  calibrated = march(each(2, 5, 9))
+  var watchlist = scale_due_on(march(5))
+  watchlist.record_calibration("scale", calibrated)
+  stale = each(march(1), march(5), calibrated)
+  expect watchlist.watch("scale", stale) fails :already_calibrated("scale", calibrated)
+  watchlist.watch("scale", march(30))
+  expect watchlist.watch("scale", stale) fails :already_calibrated("scale", calibrated)
+}
+
+test "an early calibration may bring the due date forward" {
+  var watchlist = scale_due_on(march(30))
+  watchlist.record_calibration("scale", march(1))
+  watchlist.watch("scale", march(15))
+  expect watchlist.get("scale")?.due == march(15)
+}
+
+test "replaying an old calibration doesn't settle the next due date" {
+  var watchlist = scale_due_on(march(5))
+  watchlist.record_calibration("scale", march(9))
+  watchlist.watch("scale", march(30))
+  expect watchlist.record_calibration("scale", march(each(8, 9))) fails :already_calibrated(..)
+  expect watchlist.get("scale")?.is_calibrated() == false
+}
+
+test "a mistyped id is refused" {
+  var watchlist = scale_due_on(march(5))
+  expect watchlist.record_calibration("Scale", march(9)) fails :unknown_instrument("Scale")
+  expect watchlist.remove("Scale") fails :unknown_instrument("Scale")
+}
+
+test "removing an instrument keeps the others in order" {
+  var watchlist = Watchlist.new()
+  for id in ["scale", "oven", "gauge"] { watchlist.watch(id, march(5)) }
+  watchlist.remove("scale")
+  expect watchlist.ids() == ["oven", "gauge"]
+}
+
+expect "{WatchError.unknown_instrument("oven")}" == "oven isn't on the watchlist"
+
+expect "{WatchError.already_calibrated("oven", march(9))}"
+  == "oven was already calibrated on 2027-03-09"
