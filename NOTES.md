@@ -18,3 +18,4 @@
 - Instrument ids are compared exactly, so `Scale` isn't `scale`. Recording a calibration for an id that isn't watched fails, and so does removing it.
 - A calibration stops the ladder whether it's early or late. One that's no newer than the instrument's last is refused.
 - After a calibration, `watch` refuses the due date that it settled, and any date on or before the calibration. To undo a calibration that was recorded by mistake, remove the instrument and watch it again.
+- A ladder can't have the same action twice, or quarantine without the owner's notice before it. It needn't have either.

@@ -1,13 +1,31 @@
-// The instruments that a lab watches, with their due dates and calibrations.
+// The instruments that a lab watches, with their due dates and calibrations, and how far each
+// one has come up the ladder.
 
 must only panic explicitly
 
 import time { Date }
 
+import ./steps { Action }
+
 // `settled_due` is the due date that the instrument had when this was recorded.
 pub data Calibration { on: Date, settled_due: Date }
 
-pub type Instrument { pub readonly due: Date, pub readonly last_calibration: Calibration? = none }
+pub data Success { action: Action, on: Date }
+
+// Progress is kept by action and not by position, so that changing the ladder can't make one step's
+// success count for another. `done` is in the order that the steps succeeded.
+pub type Instrument {
+  pub readonly due: Date,
+  pub readonly done: List<Success> = [],
+  pub readonly last_calibration: Calibration? = none,
+}
+  claim every success in @done { @due.is_before(success.on) }
+  claim if @has_done(:quarantine) { @has_done(:notify_owner) }
+
+// Whether this step has succeeded since the instrument was given its due date.
+pub fn Instrument.has_done(self, action: Action) -> Bool {
+  @done.any(success => success.action == action)
+}
 
 // Whether a calibration has been recorded since the instrument was given its due date.
 pub fn Instrument.is_calibrated(self) -> Bool { @has_settled(@due) }

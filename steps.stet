@@ -1,0 +1,16 @@
+// What a step of the ladder is called, and what passes between the ladder and a handler.
+
+import time { Date }
+
+// Names a step. The ladder only enforces that `notify_owner` comes before `quarantine`, so use
+// those two for what they say, and `custom` for any other step, such as a second reminder.
+pub type Action = notify_owner | copy_manager | quarantine | custom(Text)
+
+// What a handler is asked to do. The three fields stay the same on a retry, so together they can be
+// an idempotency key.
+pub data Job { action: Action, id: Text, due: Date }
+
+// A handler fails with this to have its step retried.
+pub data StepFailed { reason: Text }
+
+pub type Handler = later fn(Job) fails StepFailed
