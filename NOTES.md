@@ -19,3 +19,7 @@
 - A calibration stops the ladder whether it's early or late. One that's no newer than the instrument's last is refused.
 - After a calibration, `watch` refuses the due date that it settled, and any date on or before the calibration. To undo a calibration that was recorded by mistake, remove the instrument and watch it again.
 - A ladder can't have the same action twice, or quarantine without the owner's notice before it. It needn't have either.
+- A failed step is retried on every later run, with no limit and no pause of its own. A calibration ends the retries, and clears the instrument's `failure`.
+- Working days only set a step's first possible day. From then on it runs whenever the ladder is run, even on a weekend.
+- Changing an instrument's due date starts its ladder afresh, so the owner gets a new notice before any quarantine.
+- If the ladder is changed, an instrument goes on from the first step that it hasn't done, even one that was added before steps that it has.

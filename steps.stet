@@ -14,3 +14,8 @@ pub data Job { action: Action, id: Text, due: Date }
 pub data StepFailed { reason: Text }
 
 pub type Handler = later fn(Job) fails StepFailed
+
+pub type Outcome = succeeded | failed(reason: Text)
+
+// One call of a handler, and how it ended.
+pub data Attempt { job: Job, outcome: Outcome }

@@ -5,18 +5,22 @@ must only panic explicitly
 
 import time { Date }
 
-import ./steps { Action }
+import ./steps { Action, Outcome }
 
 // `settled_due` is the due date that the instrument had when this was recorded.
 pub data Calibration { on: Date, settled_due: Date }
 
 pub data Success { action: Action, on: Date }
 
+// A step that has failed on every attempt from the day `since`. The reason is the latest attempt's.
+pub data Failure { action: Action, since: Date, reason: Text }
+
 // Progress is kept by action and not by position, so that changing the ladder can't make one step's
 // success count for another. `done` is in the order that the steps succeeded.
 pub type Instrument {
   pub readonly due: Date,
   pub readonly done: List<Success> = [],
+  pub readonly failure: Failure? = none,
   pub readonly last_calibration: Calibration? = none,
 }
   claim every success in @done { @due.is_before(success.on) }
@@ -34,6 +38,27 @@ pub fn Instrument.is_calibrated(self) -> Bool { @has_settled(@due) }
 fn Instrument.has_settled(self, due: Date) -> Bool {
   @last_calibration is some(calibration)
     and (due == calibration.settled_due or due <= calibration.on)
+}
+
+fn Instrument.record_outcome(edit self, action: Action, today: Date, outcome: Outcome) {
+  proved require @due.is_before(today)
+  proved require action != :quarantine or @has_done(:notify_owner)
+
+  match outcome {
+    :succeeded => {
+      @done.push(Success { action, on: today })
+      @failure = none
+    }
+    :failed(reason) => {
+      since = if @failure is some(earlier) and earlier.action == action {
+        earlier.since
+      } else {
+        today
+      }
+
+      @failure = Failure { action, since, reason }
+    }
+  }
 }
 
 pub type WatchError = unknown_instrument(Text) | already_calibrated(id: Text, on: Date)
@@ -94,6 +119,7 @@ pub fn Watchlist.record_calibration(edit self, id: Str, on: Date) fails WatchErr
   }
 
   instrument.last_calibration = Calibration { on, settled_due: instrument.due }
+  instrument.failure = none
 }
 
 // Forgets all about an instrument, such as one that's been scrapped.
@@ -103,6 +129,22 @@ pub fn Watchlist.remove(edit self, id: Str) fails WatchError {
 
   if not @instruments.has(id) { fail :unknown_instrument(id) }
   @instruments.retain((other, _) => other != id)
+}
+
+// Only the ladder may call this, so that no step is done without its handler.
+internal fn Watchlist.record_outcome(
+  edit self,
+  id: Str,
+  action: Action,
+  today: Date,
+  outcome: Outcome,
+) {
+  proved require @get(id) is some(instrument)
+    and instrument.due.is_before(today)
+    and (action != :quarantine or instrument.has_done(:notify_owner))
+
+  edit instrument = @instruments.get(id) else panic("the ladder has just looked this id up")
+  instrument.record_outcome(action, today, outcome)
 }
 
 pub spec fn is_same_apart_from(id: Str, earlier: Watchlist, later: Watchlist) -> Bool {

@@ -1,7 +1,6 @@
 import runs
 
 import ./dates { date, march }
-import ./watched { Watchlist }
 
 fn due_on(due: Date) -> Instrument {
   var watchlist = Watchlist.new()

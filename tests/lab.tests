@@ -1,0 +1,45 @@
+// A lab whose handlers call a port, so that tests can choose their answers and ask about their
+// order.
+
+import recall { Calendar, Job, Ladder, StepFailed, Watchlist }
+import time { Date }
+
+pub port Lab {
+  notify(id: Str) -> ok | down
+  copy_manager(id: Str) -> ok | down
+  quarantine(id: Str) -> ok | down
+}
+
+pub data WorkingLab {}
+
+pub WorkingLab is Lab {
+  fn notify(self, _id: Str) -> Lab.notify { :ok }
+  fn copy_manager(self, _id: Str) -> Lab.copy_manager { :ok }
+  fn quarantine(self, _id: Str) -> Lab.quarantine { :ok }
+}
+
+pub fn notify(job: Job) {
+  if Lab.notify(job.id) is :down { fail StepFailed { reason: "no mail" } }
+}
+
+pub fn copy_manager(job: Job) {
+  if Lab.copy_manager(job.id) is :down { fail StepFailed { reason: "no manager" } }
+}
+
+pub fn quarantine(job: Job) {
+  if Lab.quarantine(job.id) is :down { fail StepFailed { reason: "no register" } }
+}
+
+pub fn usual_ladder(delays: [Size; 3], closures: [Date] = []) -> Ladder {
+  var ladder = Ladder.new(Calendar.new(closures))
+  ladder.add_step(:notify_owner, delays[0], notify)
+  ladder.add_step(:copy_manager, delays[1], copy_manager)
+  ladder.add_step(:quarantine, delays[2], quarantine)
+  ladder
+}
+
+pub fn watching(ids: [Str], due: Date) -> Watchlist {
+  var watchlist = Watchlist.new()
+  for id in ids { watchlist.watch(id, due) }
+  watchlist
+}

@@ -1,0 +1,151 @@
+import recall { Attempt, Calendar, Failure, Job, Ladder, StepFailed, Watchlist }
+import runs
+import tasks
+
+import ../dates { date, march }
+import ./lab { Lab, WorkingLab, notify, quarantine, usual_ladder, watching }
+
+with Lab = WorkingLab {}
+
+// Runs the ladder once on each of these days of March, and returns a line for each attempt.
+fn run_daily(ladder: Ladder, edit watchlist: Watchlist, first: Int, last: Int) -> List<Text> {
+  var lines = List<Text>()
+  for day in first..=last {
+    for attempt in ladder.run_due(edit watchlist, march(day)) {
+      ending = if attempt.outcome is :failed(reason) { ": {reason}" } else { "" }
+      lines.push("{day} {attempt.job.id} {attempt.job.action}{ending}")
+    }
+  }
+
+  lines
+}
+
+test "each step runs once, on its working day" {
+  runs.keeping(() => {
+    var watchlist = watching(["scale"], march(2))
+    expect run_daily(usual_ladder([0, 3, 2], [march(9)]), edit watchlist, 1, 31)
+      == ["3 scale notify_owner", "8 scale copy_manager", "11 scale quarantine"]
+  })
+
+  expect before Lab.quarantine(id) { Lab.notify(id) returned :ok }
+}
+
+test "a failed notice is retried, and the later delays count from its success" {
+  for _ in 0..2 { Lab.notify.answer_next(:down) }
+  runs.keeping(() => {
+    ladder = usual_ladder([0, 0, 2])
+    var watchlist = watching(["scale"], march(1))
+    expect run_daily(ladder, edit watchlist, 1, 3)
+      == ["2 scale notify_owner: no mail", "3 scale notify_owner: no mail"]
+
+    expect watchlist.get("scale")?.done.size == 0
+    expect watchlist.get("scale")?.failure
+      == Failure { action: :notify_owner, since: march(2), reason: "no mail" }
+
+    expect run_daily(ladder, edit watchlist, 4, 31)
+      == ["4 scale notify_owner", "4 scale copy_manager", "8 scale quarantine"]
+
+    expect watchlist.get("scale")?.failure is none
+  })
+
+  expect before Lab.quarantine(id) { Lab.notify(id) returned :ok }
+}
+
+test "one instrument's failure holds up no other, and can be retried on the same day" {
+  Lab.notify.answer_next(:down)
+  runs.keeping(() => {
+    ladder = usual_ladder([0, 0, 0])
+    var watchlist = watching(["scale", "oven"], march(1))
+    expect run_daily(ladder, edit watchlist, 2, 2) == [
+      "2 scale notify_owner: no mail",
+      "2 oven notify_owner",
+      "2 oven copy_manager",
+      "2 oven quarantine",
+    ]
+
+    expect run_daily(ladder, edit watchlist, 2, 2)
+      == ["2 scale notify_owner", "2 scale copy_manager", "2 scale quarantine"]
+  })
+
+  expect before Lab.quarantine(id) { Lab.notify(id) returned :ok }
+}
+
+test "a calibration stops the ladder at any step, even one that's waiting for a retry" {
+  steps_done = each(0..3)
+  is_retrying = each(false, true)
+  runs.keeping(() => {
+    ladder = usual_ladder([0, 0, 0])
+    var watchlist = watching(["scale"], march(1))
+    for _ in 0..steps_done { _ = ladder.run_next(edit watchlist, "scale", march(2)) }
+    if is_retrying {
+      match steps_done {
+        0 => Lab.notify.answer_next(:down)
+        1 => Lab.copy_manager.answer_next(:down)
+        else => Lab.quarantine.answer_next(:down)
+      }
+
+      expect ladder.run_next(edit watchlist, "scale", march(2))?.outcome is some(:failed(_))
+    }
+
+    watchlist.record_calibration("scale", march(2))
+    expect run_daily(ladder, edit watchlist, 2, 31).is_empty()
+    expect ladder.run_due(edit watchlist, date("9999-12-31")).is_empty()
+    expect watchlist.get("scale")?.failure is none
+  })
+
+  expect Lab.quarantine never returned :ok
+}
+
+test "the same due date keeps its progress, and a new one needs a new notice" {
+  runs.keeping(() => {
+    ladder = usual_ladder([0, 1, 1])
+    var watchlist = watching(["scale"], march(1))
+    expect run_daily(ladder, edit watchlist, 2, 2) == ["2 scale notify_owner"]
+    watchlist.watch("scale", march(1))
+    expect run_daily(ladder, edit watchlist, 3, 3) == ["3 scale copy_manager"]
+    if each(false, true) { watchlist.record_calibration("scale", march(3)) }
+    watchlist.watch("scale", march(15))
+    expect run_daily(ladder, edit watchlist, 4, 31)
+      == ["16 scale notify_owner", "17 scale copy_manager", "18 scale quarantine"]
+  })
+}
+
+test "an owner keeps the whole delay, however overdue the instrument or wrong the clock" {
+  runs.keeping(() => {
+    ladder = usual_ladder([1, 2, 2])
+    var watchlist = watching(["scale"], date("2020-01-01"))
+    expect run_daily(ladder, edit watchlist, 13, 13) == ["13 scale notify_owner"]
+    expect run_daily(ladder, edit watchlist, 1, 17) == ["17 scale copy_manager"]
+  })
+}
+
+test "changing the ladder can't make another step count as the notice" {
+  runs.keeping(() => {
+    var first = Ladder.new(Calendar.new())
+    first.add_step(:custom("reminder"), 0, _ => {})
+    var second = Ladder.new(Calendar.new())
+    second.add_step(:notify_owner, 0, notify)
+    second.add_step(:quarantine, 0, quarantine)
+    var watchlist = watching(["scale"], march(1))
+    expect run_daily(first, edit watchlist, 2, 2) == ["2 scale custom(\"reminder\")"]
+    expect run_daily(second, edit watchlist, 3, 3) == ["3 scale notify_owner", "3 scale quarantine"]
+  })
+
+  expect before Lab.quarantine(id) { Lab.notify(id) returned :ok }
+}
+
+test "a handler is given its job, and may wait" {
+  runs.keeping(() => {
+    var ladder = Ladder.new(Calendar.new())
+    ladder.add_step(:notify_owner, 0, job => {
+      _ = tasks.sleep(1m)
+      fail StepFailed { reason: "{job.action} {job.id} {job.due}" }
+    })
+
+    var watchlist = watching(["scale"], march(1))
+    expect ladder.run_next(edit watchlist, "scale", march(2)) == Attempt {
+      job: Job { action: :notify_owner, id: "scale", due: march(1) },
+      outcome: :failed("notify_owner scale 2027-03-01"),
+    }
+  })
+}
