@@ -84,10 +84,28 @@ fn Ladder.day_of(self, step: Step, instrument: Instrument) -> Date? {
 // Runs every step that's due by `today`, and returns the attempts in order. An instrument climbs
 // until it reaches a step that isn't due or that fails, and the next call retries that one.
 pub fn Ladder.run_due(self, edit watchlist: Watchlist, today: Date) -> List<Attempt> uses tasks {
+  claim before call_handler(job, _) {
+    (old watchlist).get(job.id) is some(instrument)
+      and not instrument.is_calibrated()
+      and instrument.due.is_before(today)
+      and (job.action != :quarantine
+        or instrument.has_done(:notify_owner)
+        or has_succeeded(job.id, :notify_owner))
+  }
+
+  claim has_same_dates(old watchlist, watchlist)
+  claim counts_only_successes(old watchlist, watchlist)
+
   var attempts = List<Attempt>()
   for id in watchlist.ids() {
+    invariant has_same_dates(old watchlist, watchlist)
+    invariant counts_only_successes(old watchlist, watchlist)
+
     // Each success uses up a step, so this is enough to climb the whole ladder.
     for _ in 0..@steps.size {
+      invariant has_same_dates(old watchlist, watchlist)
+      invariant counts_only_successes(old watchlist, watchlist)
+
       attempt = @run_next(edit watchlist, id, today) else break
       attempts.push(attempt)
       if attempt.outcome is :failed(_) { break }
@@ -102,6 +120,32 @@ pub fn Ladder.run_due(self, edit watchlist: Watchlist, today: Date) -> List<Atte
 // next.
 pub fn Ladder.run_next(self, edit watchlist: Watchlist, id: Str, today: Date) -> Attempt?
     uses tasks {
+  spec was = (old watchlist).get(id)
+
+  // A handler is called exactly when a step is due, and it's called for that step.
+  claim call_handler.calls.size <= 1
+  claim call_handler called == (was is some(instrument) and @is_due(instrument, today))
+  claim before call_handler(job, _) {
+    job.id == id and was is some(instrument) and @next_step(instrument)?.action == job.action
+  }
+
+  // Whatever `next_step` says, no handler is called when that would do harm.
+  claim before call_handler(job, _) {
+    was is some(instrument) and is_harmless(job, instrument, today)
+  }
+
+  claim counts_only_successes(old watchlist, watchlist)
+
+  // A step that fails is still the next one, and is still due, so the next call retries it.
+  claim if call_handler failed _ {
+    was is some(earlier)
+      and watchlist.get(id) is some(later)
+      and @next_step(later) == @next_step(earlier)
+  }
+
+  claim watched.is_same_apart_from(id, old watchlist, watchlist)
+  claim has_same_dates(old watchlist, watchlist)
+
   instrument = try watchlist.get(id)
   step = try @first_undone(instrument)
   if today.is_before(try @day_of(step, instrument)) { return none }
@@ -115,3 +159,41 @@ pub fn Ladder.run_next(self, edit watchlist: Watchlist, id: Str, today: Date) ->
 
 // A claim can't name a stored handler, so this gives its calls a name.
 fn call_handler(job: Job, step: Step) fails StepFailed { step.handler(job) }
+
+claim never uses call_handler except [Ladder.run_next]
+
+spec fn Ladder.is_due(self, instrument: Instrument, today: Date) -> Bool {
+  @next_step(instrument) is some(next) and not today.is_before(next.on)
+}
+
+spec fn is_harmless(job: Job, instrument: Instrument, today: Date) -> Bool {
+  not instrument.is_calibrated()
+    and instrument.due.is_before(today)
+    and not instrument.has_done(job.action)
+    and (job.action != :quarantine or instrument.has_done(:notify_owner))
+}
+
+// A run changes no due date and no calibration.
+spec fn has_same_dates(earlier: Watchlist, later: Watchlist) -> Bool {
+  every id: Text {
+    later.get(id)?.due == earlier.get(id)?.due
+      and later.get(id)?.last_calibration == earlier.get(id)?.last_calibration
+  }
+}
+
+// A step becomes done if its handler succeeds, and in no other way.
+spec fn counts_only_successes(earlier: Watchlist, later: Watchlist) -> Bool {
+  every id: Text {
+    every action: Action {
+      has_done(later, id, action) == (has_done(earlier, id, action) or has_succeeded(id, action))
+    }
+  }
+}
+
+spec fn has_done(watchlist: Watchlist, id: Str, action: Action) -> Bool {
+  watchlist.get(id) is some(instrument) and instrument.has_done(action)
+}
+
+spec fn has_succeeded(id: Str, action: Action) -> Bool {
+  any call_handler(job, _) returned _ { job.id == id and job.action == action }
+}
