@@ -67,6 +67,24 @@ pub data NextStep { action: Action, on: Date }
 // Returns the first step that hasn't succeeded. It's none if the instrument is calibrated, if every
 // step is done, or if the step's day would be after the year 9999.
 pub fn Ladder.next_step(self, instrument: Instrument) -> NextStep? {
+  // No step is skipped, and each waits for exactly its own delay.
+  claim if result is some(next) {
+    @calendar.is_working_day(next.on) and any at, step in @steps {
+      step.action == next.action
+        and @steps[..at].all(earlier => instrument.has_done(earlier.action))
+        and delay_start(instrument) <= next.on.day_number()
+        and @calendar.working_days_in(delay_start(instrument), next.on.day_number()) == step.delay
+    }
+  }
+
+  // The ladder doesn't give up on an instrument while there's time left for a step.
+  claim if result is none and not instrument.is_calibrated() {
+    @steps.all(step => instrument.has_done(step.action)) or any step in @steps {
+      not instrument.has_done(step.action)
+        and @calendar.working_days_in(delay_start(instrument), workdays.last_day + 1) <= step.delay
+    }
+  }
+
   step = try @first_undone(instrument)
   NextStep { action: step.action, on: try @day_of(step, instrument) }
 }
@@ -164,6 +182,15 @@ claim never uses call_handler except [Ladder.run_next]
 
 spec fn Ladder.is_due(self, instrument: Instrument, today: Date) -> Bool {
   @next_step(instrument) is some(next) and not today.is_before(next.on)
+}
+
+// The number of the first day that counts toward the next step's delay.
+spec fn delay_start(instrument: Instrument) -> Int {
+  if instrument.done.last() is some(latest) {
+    latest.on.day_number()
+  } else {
+    instrument.due.day_number() + 1
+  }
 }
 
 spec fn is_harmless(job: Job, instrument: Instrument, today: Date) -> Bool {

@@ -93,6 +93,15 @@ pub fn Watchlist.watch(edit self, id: Str, due: Date) fails WatchError {
 
   claim is_same_apart_from(id, old self, self)
 
+  // Progress is kept for the same due date, and is never carried over to another.
+  claim if succeeds and @get(id) is some(now) {
+    if (old self).get(id) is some(was) and was.due == due {
+      now == was
+    } else {
+      now.done.is_empty()
+    }
+  }
+
   edit instrument = @instruments.get_or_insert(id, Instrument { due })
   if instrument.last_calibration is some(calibration) and instrument.has_settled(due) {
     fail :already_calibrated(id, calibration.on)
@@ -111,6 +120,7 @@ pub fn Watchlist.record_calibration(edit self, id: Str, on: Date) fails WatchErr
       and not (was.last_calibration is some(last) and on <= last.on))
   claim if fails { identical(self, old self) }
   claim if succeeds { @get(id) is some(now) and now.is_calibrated() }
+  claim @get(id)?.done == (old self).get(id)?.done
   claim is_same_apart_from(id, old self, self)
 
   edit instrument = @instruments.get(id) else fail :unknown_instrument(id)

@@ -5,7 +5,7 @@ must only panic explicitly
 import time { Date }
 
 // 9999-12-31, which is the last day that a Date can hold.
-const last_day = 2_932_896
+pub const last_day = 2_932_896
 
 pub type Calendar { closures: Set<Int> }
 
