@@ -3,6 +3,7 @@
 
 must only panic explicitly
 
+import json { Json }
 import time { Date }
 
 import ./steps { Action, Outcome }
@@ -24,7 +25,13 @@ pub type Instrument {
   pub readonly last_calibration: Calibration? = none,
 }
   claim every success in @done { @due.is_before(success.on) }
-  claim if @has_done(:quarantine) { @has_done(:notify_owner) }
+
+  // This doesn't call `has_done`, since a claim that calls a method isn't tested as JSON is read.
+  claim if @done.any(success => success.action == :quarantine) {
+    @done.any(success => success.action == :notify_owner)
+  }
+
+pub Instrument is Json
 
 // Whether this step has succeeded since the instrument was given its due date.
 pub fn Instrument.has_done(self, action: Action) -> Bool {
@@ -73,6 +80,10 @@ WatchError is Shown {
 }
 
 pub type Watchlist { instruments: Map<Text, Instrument> }
+
+// A program saves this between runs. Handlers can't be saved, so it builds its Ladder anew each
+// time.
+pub Watchlist is Json { is_saved = true }
 
 pub fn Watchlist.new() -> Watchlist { Watchlist { instruments: Map() } }
 
