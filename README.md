@@ -1,3 +1,83 @@
 # recall
 
-A package that chases instruments which are past their calibration due date. SPEC.md describes it.
+A Stet package that chases instruments which are past their calibration due date. You list the steps of a recall ladder, such as notifying the owner, copying the manager and quarantining the instrument, each with a handler and a delay in lab working days. The package runs the steps that are due, retries those that fail, and stops when a calibration is recorded.
+
+## Using it
+
+Add it with `stet add PATH/TO/recall lab/recall`. This is a job to run once a day:
+
+```stet
+import io
+import json
+import lab/recall { Calendar, Job, Ladder, StepFailed, Watchlist }
+import runs
+import time { Date }
+
+// A handler fails with StepFailed to have its step retried. This one stands in for sending mail.
+fn write_letter(job: Job) {
+  io.save("letters/{job.id}-{job.action}.txt", "{job.id} was due on {job.due}.\n") catch e {
+    fail StepFailed { reason: "{e}" }
+  }
+}
+
+fn main() {
+  io.make_folders("letters")
+  saved = io.read_text("watchlist.json") catch io.Error { reason: :missing, .. } {
+    var first = Watchlist.new()
+    first.watch("scale-7", due: Date { year: 2026, month: 12, day: 1 })
+    json.encode(first)
+  }
+
+  var watchlist = json.decode<Watchlist>(saved)
+  today = time.date(Clock.now())  // This is the date in UTC. Use your lab's.
+
+  // A ladder keeps its handlers, so it's made and used inside `runs.keeping`.
+  attempts = runs.keeping(() => {
+    var ladder = Ladder.new(Calendar.new(closures: [Date { year: 2027, month: 3, day: 26 }]))
+    ladder.add_step(:notify_owner, delay: 0, write_letter)
+    ladder.add_step(:copy_manager, delay: 3, write_letter)
+    ladder.add_step(:quarantine, delay: 5, job => Console.print("Quarantining {job.id}"))
+    ladder.run_due(edit watchlist, today)
+  })
+
+  io.save("watchlist.json", json.encode(watchlist))
+  for attempt in attempts { Console.print("{attempt.job.id} {attempt.job.action} {attempt.outcome}") }
+}
+```
+
+demo/main.stet plays out two weeks, with a closure, a retry and a calibration. To see it, run `stet run demo/main.stet`.
+
+| Call | What it does |
+|-|-|
+| `Calendar.new(closures)`, `declare_closure(day)` | Makes Monday to Friday the working days, apart from these dates. A ladder's is `ladder.calendar`. |
+| `calendar.add_working_days(start, n)` | Counts the start and not the result, so Friday + 1 and Saturday + 0 are both Monday. |
+| `ladder.add_step(action, delay, handler)` | Adds `:notify_owner`, `:copy_manager`, `:quarantine` or your own `:custom("name")`. |
+| `ladder.run_due(edit watchlist, today)` | Runs every step that's due, and returns each attempt with its outcome. |
+| `ladder.run_next(edit watchlist, id, today)` | Runs at most one step, for one instrument. |
+| `ladder.next_step(instrument)` | Says which step is next and on what day, without running it. |
+| `watchlist.watch(id, due)` | Adds an instrument, or gives it its next due date. |
+| `watchlist.record_calibration(id, on)` | Stops its ladder, until it's given its next due date. |
+| `watchlist.get(id)`, `ids()`, `remove(id)` | Reads, lists and forgets instruments. Each has its `due`, `done`, `failure` and `last_calibration`. |
+
+Steps run in order. A delay counts from the day that the step before succeeded, and the first counts from the day after the due date. A step that fails holds up that instrument's later steps, and is retried on the next run.
+
+**Saving is your job.** If the program crashes or a handler panics before you've saved the watchlist, the steps since the last save run again. So make handlers safe to repeat, with the `Job` as an idempotency key. In a long run, call `run_next` in a loop to save and to record calibrations between steps. Let only one process at a time work on a saved watchlist.
+
+## What's proved
+
+- Adding n working days gives a working day, with exactly n working days from the start up to it. It gives none only if that would be after the year 9999.
+- The quarantine handler is never called until the owner's notice has succeeded, for that instrument and that due date.
+- Recording a calibration marks the instrument as calibrated, no run undoes that, and no handler is called for such an instrument.
+- A step becomes done when its handler succeeds, and no run marks one done in any other way. If the handler fails, the same step is still due.
+- `run_next` calls a handler exactly when a step is due, and never for a step that's done. A step is due only once the instrument is overdue, the steps before it are done and its delay has passed.
+
+These assume that a handler doesn't run a ladder itself, and that nobody forges the saved watchlist.
+
+## What's only tested
+
+- That `run_due` reaches every instrument with a step that's due, and that the attempts and failures that are reported are right.
+- That each step keeps the delay and the handler that it was added with.
+- Which stale due dates and replayed calibrations are refused.
+- Saving and loading.
+
+The tests also compare the ladder with a simple model, over generated months of closures, failures and calibrations.
