@@ -176,7 +176,11 @@ pub fn Ladder.run_next(self, edit watchlist: Watchlist, id: Str, today: Date) ->
 }
 
 // A claim can't name a stored handler, so this gives its calls a name.
-fn call_handler(job: Job, step: Step) fails StepFailed { step.handler(job) }
+fn call_handler(job: Job, step: Step) fails StepFailed {
+  proved require job.action == step.action
+
+  step.handler(job)
+}
 
 claim never uses call_handler except [Ladder.run_next]
 
