@@ -14,11 +14,7 @@ pub fn Calendar.new(closures: [Date] = []) -> Calendar {
   claim every day: Date { result.is_closed(day) == closures.has(day) }
 
   var calendar = Calendar { closures: Set() }
-  for at, day in closures {
-    invariant every other: Date { calendar.is_closed(other) == closures[..at].has(other) }
-
-    calendar.declare_closure(day)
-  }
+  for day in closures { calendar.declare_closure(day) }
 
   calendar
 }
@@ -56,6 +52,7 @@ pub fn Calendar.add_working_days(self, start: Date, count: Size) -> Date? {
   first = start.day_number()
   var passed = 0
   for number in first..last_day + 1 {
+    // The day that's being looked at hasn't been counted yet.
     invariant passed == @working_days_in(first, number) and passed <= count
 
     day = Date.from_day_number(number)
