@@ -23,4 +23,4 @@
 - Working days only set a step's first possible day. From then on it runs whenever the ladder is run, even on a weekend.
 - Changing an instrument's due date starts its ladder afresh, so the owner gets a new notice before any quarantine.
 - If the ladder is changed, an instrument goes on from the first step that it hasn't done, even one that was added before steps that it has.
-- A saved watchlist can't be read if it has a quarantine with no notice, or a step that succeeded on or before the due date.
+- A saved watchlist can't be read if it has a quarantine with no notice before it, the same step done twice, steps whose days go backward, or a step that succeeded on or before the due date.

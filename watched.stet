@@ -24,11 +24,19 @@ pub type Instrument {
   pub readonly failure: Failure? = none,
   pub readonly last_calibration: Calibration? = none,
 }
+  // These are also tested as JSON is read, which they wouldn't be if they called a method.
   claim every success in @done { @due.is_before(success.on) }
 
-  // This doesn't call `has_done`, since a claim that calls a method isn't tested as JSON is read.
-  claim if @done.any(success => success.action == :quarantine) {
-    @done.any(success => success.action == :notify_owner)
+  // The notice comes before quarantine in the list, and so by the next claim in time too.
+  // allow(slow-guard): `done` only has one entry for each step
+  claim every at, success in @done {
+    if success.action == :quarantine { @done[..at].any(earlier => earlier.action == :notify_owner) }
+  }
+
+  // The days never go back, and no step is done twice.
+  // allow(slow-guard): `done` only has one entry for each step
+  claim every at, success in @done {
+    @done[..at].all(earlier => earlier.on <= success.on and earlier.action != success.action)
   }
 
 pub Instrument is Json
@@ -36,6 +44,14 @@ pub Instrument is Json
 // Whether this step has succeeded since the instrument was given its due date.
 pub fn Instrument.has_done(self, action: Action) -> Bool {
   @done.any(success => success.action == action)
+}
+
+// Whether this step can succeed today without breaking the claims on `done`.
+spec fn Instrument.may_record(self, action: Action, today: Date) -> Bool {
+  @due.is_before(today)
+    and (action != :quarantine or @has_done(:notify_owner))
+    and @done.all(earlier => earlier.on <= today)
+    and not @has_done(action)
 }
 
 // Whether a calibration has been recorded since the instrument was given its due date.
@@ -48,8 +64,7 @@ fn Instrument.has_settled(self, due: Date) -> Bool {
 }
 
 fn Instrument.record_outcome(edit self, action: Action, today: Date, outcome: Outcome) {
-  proved require @due.is_before(today)
-  proved require action != :quarantine or @has_done(:notify_owner)
+  proved require @may_record(action, today)
 
   match outcome {
     :succeeded => {
@@ -160,9 +175,7 @@ internal fn Watchlist.record_outcome(
   today: Date,
   outcome: Outcome,
 ) {
-  proved require @get(id) is some(instrument)
-    and instrument.due.is_before(today)
-    and (action != :quarantine or instrument.has_done(:notify_owner))
+  proved require @get(id) is some(instrument) and instrument.may_record(action, today)
 
   edit instrument = @instruments.get(id) else panic("the ladder has just looked this id up")
   instrument.record_outcome(action, today, outcome)

@@ -57,3 +57,23 @@ test is_readable {
   "quarantine", "2027-03-02"   => false
   "notify_owner", "2027-03-01" => false
 }
+
+// Each success is an action and its day of March, in the order that they were saved.
+fn is_history_readable(done: [(Str, Int)]) -> Bool {
+  successes = done.map(((action, day)) => "\{\"action\":\"{action}\",\"on\":\"{march(day)}\"}")
+  saved = `{"instruments":{"scale":{"due":"2027-03-01","done":[` + successes.join(",") + `]}}}`
+  json.try_decode<Watchlist>(saved) is not none
+}
+
+// It's also refused if no ladder could have run its steps in that order, on those days.
+test is_history_readable {
+  [("notify_owner", 2), ("quarantine", 9)]                        => true
+  [("notify_owner", 2), ("quarantine", 2)]                        => true
+  [("copy_manager", 2), ("notify_owner", 3), ("quarantine", 4)]   => true
+  [("quarantine", 2), ("notify_owner", 9)]                        => false
+  [("notify_owner", 9), ("quarantine", 2)]                        => false
+  [("quarantine", 2), ("notify_owner", 2)]                        => false
+  [("notify_owner", 9), ("copy_manager", 8)]                      => false
+  [("notify_owner", 2), ("notify_owner", 2)]                      => false
+  [("notify_owner", 2), ("copy_manager", 3), ("notify_owner", 4)] => false
+}
