@@ -43,6 +43,8 @@ pub Instrument is Json
 
 // Whether this step has succeeded since the instrument was given its due date.
 pub fn Instrument.has_done(self, action: Action) -> Bool {
+  claim result == any success in @done { success.action == action }
+
   @done.any(success => success.action == action)
 }
 
@@ -55,7 +57,11 @@ spec fn Instrument.may_record(self, action: Action, today: Date) -> Bool {
 }
 
 // Whether a calibration has been recorded since the instrument was given its due date.
-pub fn Instrument.is_calibrated(self) -> Bool { @has_settled(@due) }
+pub fn Instrument.is_calibrated(self) -> Bool {
+  claim result == is_settled(@last_calibration, @due)
+
+  @has_settled(@due)
+}
 
 // Whether the last calibration has dealt with this due date.
 fn Instrument.has_settled(self, due: Date) -> Bool {
@@ -100,7 +106,11 @@ pub type Watchlist { instruments: Map<Text, Instrument> }
 // time.
 pub Watchlist is Json { is_saved = true }
 
-pub fn Watchlist.new() -> Watchlist { Watchlist { instruments: Map() } }
+pub fn Watchlist.new() -> Watchlist {
+  claim every id: Text { result.get(id) is none }
+
+  Watchlist { instruments: Map() }
+}
 
 pub fn Watchlist.get(self, id: Str) -> read Instrument? { @instruments.get(id) }
 
@@ -111,7 +121,7 @@ pub fn Watchlist.ids(self) -> List<Text> { @instruments.keys() }
 // the ladder afresh. It refuses a date that the last calibration has dealt with, or a stale row
 // from the asset register would bring a stopped ladder back.
 pub fn Watchlist.watch(edit self, id: Str, due: Date) fails WatchError {
-  claim fails == ((old self).get(id) is some(was) and was.has_settled(due))
+  claim fails == ((old self).get(id) is some(was) and is_settled(was.last_calibration, due))
   claim if fails { identical(self, old self) }
   claim if succeeds {
     @get(id) is some(now) and now.due == due and not now.is_calibrated()
@@ -119,12 +129,15 @@ pub fn Watchlist.watch(edit self, id: Str, due: Date) fails WatchError {
 
   claim is_same_apart_from(id, old self, self)
 
+  // The calibration outlives the due date, or a stale one wouldn't be refused afterward.
+  claim @get(id)?.last_calibration == (old self).get(id)?.last_calibration
+
   // Progress is kept for the same due date, and is never carried over to another.
   claim if succeeds and @get(id) is some(now) {
     if (old self).get(id) is some(was) and was.due == due {
       now == was
     } else {
-      now.done.is_empty()
+      now.done.is_empty() and now.failure is none
     }
   }
 
@@ -146,6 +159,13 @@ pub fn Watchlist.record_calibration(edit self, id: Str, on: Date) fails WatchErr
       and not (was.last_calibration is some(last) and on <= last.on))
   claim if fails { identical(self, old self) }
   claim if succeeds { @get(id) is some(now) and now.is_calibrated() }
+  claim if succeeds {
+    @get(id) is some(now)
+      and now.last_calibration == Calibration { on, settled_due: now.due }
+      and now.failure is none
+  }
+
+  claim @get(id)?.due == (old self).get(id)?.due
   claim @get(id)?.done == (old self).get(id)?.done
   claim is_same_apart_from(id, old self, self)
 
@@ -160,6 +180,7 @@ pub fn Watchlist.record_calibration(edit self, id: Str, on: Date) fails WatchErr
 
 // Forgets all about an instrument, such as one that's been scrapped.
 pub fn Watchlist.remove(edit self, id: Str) fails WatchError {
+  claim fails == ((old self).get(id) is none)
   claim @get(id) is none
   claim is_same_apart_from(id, old self, self)
 
@@ -179,6 +200,13 @@ internal fn Watchlist.record_outcome(
 
   edit instrument = @instruments.get(id) else panic("the ladder has just looked this id up")
   instrument.record_outcome(action, today, outcome)
+}
+
+// The due dates that a calibration deals with. The claims use this and not `has_settled`, so that a
+// slip there can't change them too.
+spec fn is_settled(last: Calibration?, due: Date) -> Bool {
+  last is some(calibration)
+    and (due == calibration.settled_due or due.day_number() <= calibration.on.day_number())
 }
 
 pub spec fn is_same_apart_from(id: Str, earlier: Watchlist, later: Watchlist) -> Bool {
