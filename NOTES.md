@@ -17,7 +17,7 @@
 ## Other rules
 - Instrument ids are compared exactly, so `Scale` isn't `scale`. Recording a calibration for an id that isn't watched fails, and so does removing it.
 - A calibration stops the ladder whether it's early or late. One that's no newer than the instrument's last is refused.
-- After a calibration, `watch` refuses the due date that it settled, and any date on or before the calibration. To undo a calibration that was recorded by mistake, remove the instrument and watch it again.
+- After a calibration, `watch` refuses the due date that it settled, and any date on or before the calibration, even after later calibrations. To undo a calibration that was recorded by mistake, remove the instrument and watch it again.
 - A ladder can't have the same action twice, or quarantine without the owner's notice before it. It needn't have either.
 - A failed step is retried on every later run, with no limit and no pause of its own. A calibration ends the retries, and clears the instrument's `failure`.
 - Working days only set a step's first possible day. From then on it runs whenever the ladder is run, even on a weekend.

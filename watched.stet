@@ -9,7 +9,10 @@ import time { Date }
 import ./steps { Action, Outcome }
 
 // `settled_due` is the due date that the instrument had when this was recorded.
-pub data Calibration { on: Date, settled_due: Date }
+// `settled_earlier` has any others after `on` that earlier calibrations settled ahead of time.
+pub data Calibration { on: Date, settled_due: Date, settled_earlier: List<Date> = [] }
+
+pub Calibration is Json { omits_defaults = true }
 
 pub data Success { action: Action, on: Date }
 
@@ -63,10 +66,12 @@ pub fn Instrument.is_calibrated(self) -> Bool {
   @has_settled(@due)
 }
 
-// Whether the last calibration has dealt with this due date.
+// Whether a calibration has dealt with this due date.
 fn Instrument.has_settled(self, due: Date) -> Bool {
   @last_calibration is some(calibration)
-    and (due == calibration.settled_due or due <= calibration.on)
+    and (due <= calibration.on
+      or due == calibration.settled_due
+      or calibration.settled_earlier.has(due))
 }
 
 fn Instrument.record_outcome(edit self, action: Action, today: Date, outcome: Outcome) {
@@ -101,6 +106,8 @@ WatchError is Shown {
 }
 
 pub type Watchlist { instruments: Map<Text, Instrument> }
+  // No method, even one that's added later, brings back a due date that a calibration has settled.
+  claim every method except [remove] { keeps_settled(old self, self) }
 
 // A program saves this between runs. Handlers can't be saved, so it builds its Ladder anew each
 // time.
@@ -118,7 +125,7 @@ pub fn Watchlist.get(self, id: Str) -> read Instrument? { @instruments.get(id) }
 pub fn Watchlist.ids(self) -> List<Text> { @instruments.keys() }
 
 // Sets an instrument's due date. Giving the same one again changes nothing, and another one starts
-// the ladder afresh. It refuses a date that the last calibration has dealt with, or a stale row
+// the ladder afresh. It refuses a date that a calibration has dealt with, or a stale row
 // from the asset register would bring a stopped ladder back.
 pub fn Watchlist.watch(edit self, id: Str, due: Date) fails WatchError {
   claim fails == ((old self).get(id) is some(was) and is_settled(was.last_calibration, due))
@@ -161,8 +168,18 @@ pub fn Watchlist.record_calibration(edit self, id: Str, on: Date) fails WatchErr
   claim if succeeds { @get(id) is some(now) and now.is_calibrated() }
   claim if succeeds {
     @get(id) is some(now)
-      and now.last_calibration == Calibration { on, settled_due: now.due }
+      and now.last_calibration is some(calibration)
+      and calibration.on == on
+      and calibration.settled_due == now.due
       and now.failure is none
+  }
+
+  // It settles this due date and all up to its own day, and adds no other to those already settled.
+  claim if succeeds and (old self).get(id) is some(was) and @get(id) is some(now) {
+    every due: Date {
+      is_settled(now.last_calibration, due)
+        == (due == was.due or due <= on or is_settled(was.last_calibration, due))
+    }
   }
 
   claim @get(id)?.due == (old self).get(id)?.due
@@ -170,11 +187,14 @@ pub fn Watchlist.record_calibration(edit self, id: Str, on: Date) fails WatchErr
   claim is_same_apart_from(id, old self, self)
 
   edit instrument = @instruments.get(id) else fail :unknown_instrument(id)
-  if instrument.last_calibration is some(last) and on <= last.on {
-    fail :already_calibrated(id, last.on)
+  var settled_earlier = List<Date>()
+  if instrument.last_calibration is some(last) {
+    if on <= last.on { fail :already_calibrated(id, last.on) }
+    settled_earlier =
+      (last.settled_earlier + [last.settled_due]).filter(due => on < due and due != instrument.due)
   }
 
-  instrument.last_calibration = Calibration { on, settled_due: instrument.due }
+  instrument.last_calibration = Calibration { on, settled_due: instrument.due, settled_earlier }
   instrument.failure = none
 }
 
@@ -206,7 +226,19 @@ internal fn Watchlist.record_outcome(
 // slip there can't change them too.
 spec fn is_settled(last: Calibration?, due: Date) -> Bool {
   last is some(calibration)
-    and (due == calibration.settled_due or due.day_number() <= calibration.on.day_number())
+    and (due.day_number() <= calibration.on.day_number()
+      or due == calibration.settled_due
+      or calibration.settled_earlier.has(due))
+}
+
+spec fn keeps_settled(earlier: Watchlist, later: Watchlist) -> Bool {
+  every id: Text {
+    every due: Date {
+      if earlier.get(id) is some(was) and is_settled(was.last_calibration, due) {
+        later.get(id) is some(now) and is_settled(now.last_calibration, due)
+      }
+    }
+  }
 }
 
 pub spec fn is_same_apart_from(id: Str, earlier: Watchlist, later: Watchlist) -> Bool {

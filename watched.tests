@@ -25,6 +25,16 @@ test "a stale due date can't undo a calibration, whether that was early or late"
   expect watchlist.watch("scale", stale) fails :already_calibrated("scale", calibrated)
 }
 
+test "a second calibration doesn't forget the due date that the first one settled" {
+  var watchlist = scale_due_on(march(30))
+  watchlist.record_calibration("scale", march(1))
+  watchlist.watch("scale", date("2028-03-01"))
+  watchlist.record_calibration("scale", march(10))
+  expect watchlist.watch("scale", march(30)) fails :already_calibrated("scale", march(10))
+  expect watchlist.get("scale")?.is_calibrated() == true
+  expect watchlist.watch("scale", date("2028-03-10")) succeeds
+}
+
 test "an early calibration may bring the due date forward" {
   var watchlist = scale_due_on(march(30))
   watchlist.record_calibration("scale", march(1))

@@ -45,6 +45,20 @@ test "the saved form has the progress, the failure and the calibration" {
   expect json.encode(json.decode<Watchlist>(saved)) == saved
 }
 
+test "a restart keeps an earlier calibration's due date, until a calibration passes it" {
+  var watchlist = watching(["scale"], march(20))
+  watchlist.record_calibration("scale", march(1))
+  watchlist.watch("scale", march(30))
+  watchlist.record_calibration("scale", march(2))
+  saved = json.encode(watchlist)
+  expect saved.contains(`"settled_due":"2027-03-30","settled_earlier":["2027-03-20"]`)
+
+  var loaded = json.decode<Watchlist>(saved)
+  expect loaded.watch("scale", march(20)) fails :already_calibrated(..)
+  loaded.record_calibration("scale", march(20))
+  expect not json.encode(loaded).contains("settled_earlier")
+}
+
 fn is_readable(action: Str, on: Str) -> Bool {
   success = "\{\"action\":\"{action}\",\"on\":\"{on}\"}"
   saved = `{"instruments":{"scale":{"due":"2027-03-01","done":[` + success + `]}}}`
