@@ -113,16 +113,19 @@ pub fn Ladder.run_due(self, edit watchlist: Watchlist, today: Date) -> List<Atte
 
   claim has_same_dates(old watchlist, watchlist)
   claim counts_only_successes(old watchlist, watchlist)
+  claim adds_only_today(old watchlist, watchlist, today)
 
   var attempts = List<Attempt>()
   for id in watchlist.ids() {
     invariant has_same_dates(old watchlist, watchlist)
     invariant counts_only_successes(old watchlist, watchlist)
+    invariant adds_only_today(old watchlist, watchlist, today)
 
     // Each success uses up a step, so this is enough to climb the whole ladder.
     for _ in 0..@steps.size {
       invariant has_same_dates(old watchlist, watchlist)
       invariant counts_only_successes(old watchlist, watchlist)
+      invariant adds_only_today(old watchlist, watchlist, today)
 
       attempt = @run_next(edit watchlist, id, today) else break
       attempts.push(attempt)
@@ -144,7 +147,10 @@ pub fn Ladder.run_next(self, edit watchlist: Watchlist, id: Str, today: Date) ->
   claim call_handler.calls.size <= 1
   claim call_handler called == (was is some(instrument) and @is_due(instrument, today))
   claim before call_handler(job, _) {
-    job.id == id and was is some(instrument) and @next_step(instrument)?.action == job.action
+    job.id == id
+      and was is some(instrument)
+      and job.due == instrument.due
+      and @next_step(instrument)?.action == job.action
   }
 
   // Whatever `next_step` says, no handler is called when that would do harm.
@@ -153,6 +159,12 @@ pub fn Ladder.run_next(self, edit watchlist: Watchlist, id: Str, today: Date) ->
   }
 
   claim counts_only_successes(old watchlist, watchlist)
+  claim adds_only_today(old watchlist, watchlist, today)
+
+  // A success goes last in `done`, with today's date, so the next step's delay counts from today.
+  claim every call_handler(job, _) returned _ {
+    watchlist.get(id) is some(now) and now.done.last() == Success { action: job.action, on: today }
+  }
 
   // A step that fails is still the next one, and is still due, so the next call retries it.
   claim if call_handler failed _ {
@@ -217,6 +229,17 @@ spec fn counts_only_successes(earlier: Watchlist, later: Watchlist) -> Bool {
   every id: Text {
     every action: Action {
       has_done(later, id, action) == (has_done(earlier, id, action) or has_succeeded(id, action))
+    }
+  }
+}
+
+// A run leaves the earlier successes as they were, and any that it adds are dated today.
+spec fn adds_only_today(earlier: Watchlist, later: Watchlist, today: Date) -> Bool {
+  every id: Text {
+    if earlier.get(id) is some(was) and later.get(id) is some(now) {
+      was.done.size <= now.done.size and every at, success in now.done {
+        if at < was.done.size { success == was.done[at] } else { success.on == today }
+      }
     }
   }
 }
