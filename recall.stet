@@ -115,14 +115,21 @@ pub fn Ladder.run_due(self, edit watchlist: Watchlist, today: Date) -> List<Atte
   claim counts_only_successes(old watchlist, watchlist)
   claim adds_only_today(old watchlist, watchlist, today)
 
+  // The run finishes its work, however many instruments and steps there are.
+  claim every id: Text { @is_caught_up(watchlist, id, today) }
+
   var attempts = List<Attempt>()
-  for id in watchlist.ids() {
+  ids = watchlist.ids()
+  for at, id in ids {
+    invariant every other in ids[..at] { @is_caught_up(watchlist, other, today) }
     invariant has_same_dates(old watchlist, watchlist)
     invariant counts_only_successes(old watchlist, watchlist)
     invariant adds_only_today(old watchlist, watchlist, today)
 
     // Each success uses up a step, so this is enough to climb the whole ladder.
-    for _ in 0..@steps.size {
+    for climbed in 0..@steps.size {
+      invariant every other in ids[..at] { other == id or @is_caught_up(watchlist, other, today) }
+      invariant every step in @steps[..climbed] { has_done(watchlist, id, step.action) }
       invariant has_same_dates(old watchlist, watchlist)
       invariant counts_only_successes(old watchlist, watchlist)
       invariant adds_only_today(old watchlist, watchlist, today)
@@ -131,6 +138,8 @@ pub fn Ladder.run_due(self, edit watchlist: Watchlist, today: Date) -> List<Atte
       attempts.push(attempt)
       if attempt.outcome is :failed(_) { break }
     }
+
+    prove @is_caught_up(watchlist, id, today)
   }
 
   attempts
@@ -173,6 +182,15 @@ pub fn Ladder.run_next(self, edit watchlist: Watchlist, id: Str, today: Date) ->
       and @next_step(later) == @next_step(earlier)
   }
 
+  // Unless a step succeeded, there's no more to do for this instrument in this run.
+  claim if result is some(attempt) and attempt.outcome is :succeeded {
+    was is some(instrument)
+      and @next_step(instrument)?.action == attempt.job.action
+      and has_done(watchlist, id, attempt.job.action)
+  } else {
+    @is_caught_up(watchlist, id, today)
+  }
+
   claim watched.is_same_apart_from(id, old watchlist, watchlist)
   claim has_same_dates(old watchlist, watchlist)
 
@@ -198,6 +216,15 @@ claim never uses call_handler except [Ladder.run_next]
 
 spec fn Ladder.is_due(self, instrument: Instrument, today: Date) -> Bool {
   @next_step(instrument) is some(next) and not today.is_before(next.on)
+}
+
+// Either no step is due for this instrument, or the one that's due has just been tried and failed.
+spec fn Ladder.is_caught_up(self, watchlist: Watchlist, id: Str, today: Date) -> Bool {
+  if watchlist.get(id) is some(instrument)
+      and @next_step(instrument) is some(next)
+      and not today.is_before(next.on) {
+    has_failed(id, next.action)
+  }
 }
 
 // The number of the first day that counts toward the next step's delay.
@@ -250,4 +277,8 @@ spec fn has_done(watchlist: Watchlist, id: Str, action: Action) -> Bool {
 
 spec fn has_succeeded(id: Str, action: Action) -> Bool {
   any call_handler(job, _) returned _ { job.id == id and job.action == action }
+}
+
+spec fn has_failed(id: Str, action: Action) -> Bool {
+  any call_handler(job, _) failed _ { job.id == id and job.action == action }
 }

@@ -122,7 +122,11 @@ pub fn Watchlist.new() -> Watchlist {
 pub fn Watchlist.get(self, id: Str) -> read Instrument? { @instruments.get(id) }
 
 // Lists the instruments in the order that they were first watched.
-pub fn Watchlist.ids(self) -> List<Text> { @instruments.keys() }
+pub fn Watchlist.ids(self) -> List<Text> {
+  claim every id: Text { result.has(id) == (@get(id) is not none) }
+
+  @instruments.keys()
+}
 
 // Sets an instrument's due date. Giving the same one again changes nothing, and another one starts
 // the ladder afresh. It refuses a date that a calibration has dealt with, or a stale row

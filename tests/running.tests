@@ -1,4 +1,4 @@
-import recall { Attempt, Calendar, Failure, Job, Ladder, StepFailed, Watchlist }
+import recall { Action, Attempt, Calendar, Failure, Job, Ladder, StepFailed, Watchlist }
 import runs
 import tasks
 
@@ -68,6 +68,32 @@ test "one instrument's failure holds up no other, and can be retried on the same
   })
 
   expect before Lab.quarantine(id) { Lab.notify(id) returned :ok }
+}
+
+test "one run climbs a long ladder for every instrument, and the next retries every failure" {
+  ids = List.filled_by(1500, number => "gauge-{number}")
+  reminders = List.filled_by(12, number => Action.custom("reminder {number}"))
+  runs.keeping(() => {
+    var ladder = Ladder.new(Calendar.new())
+    for action in reminders {
+      ladder.add_step(action, 0, _ => {})
+    }
+
+    ladder.add_step(:notify_owner, 0, notify)
+    ladder.add_step(:quarantine, 0, quarantine)
+
+    var watchlist = watching(ids.map(id => id[..]), march(1))
+    for _ in ids { Lab.notify.answer_next(:down) }
+    first = ladder.run_due(edit watchlist, march(2))
+    expect first.map(it => (it.job.id, it.job.action))
+      == ids.flat_map(id => (reminders + [Action.notify_owner]).map(action => (id, action)))
+
+    second = ladder.run_due(edit watchlist, march(3))
+    expect second.map(it => (it.job.id, it.job.action))
+      == ids.flat_map(id => [Action.notify_owner, :quarantine].map(action => (id, action)))
+
+    expect ladder.run_due(edit watchlist, march(4)).is_empty()
+  })
 }
 
 test "a calibration stops the ladder at any step, even one that's waiting for a retry" {
