@@ -36,6 +36,9 @@ pub type Ladder { pub calendar: Calendar, steps: List<Step> }
     if step.action == :quarantine { @steps[..at].any(earlier => earlier.action == :notify_owner) }
   }
 
+  // Progress is kept by action, so the second of two steps with the same one would never run.
+  claim every at, step in @steps { @steps[..at].all(earlier => earlier.action != step.action) }
+
 pub type LadderError = repeated_step(Action) | quarantine_before_notice
 
 LadderError is Shown {
@@ -48,12 +51,25 @@ LadderError is Shown {
 }
 
 // A ladder keeps its handlers, so it has to be made and used inside `runs.keeping`.
-pub fn Ladder.new(take calendar: Calendar) -> Ladder { Ladder { calendar, steps: [] } }
+pub fn Ladder.new(take calendar: Calendar) -> Ladder {
+  claim identical(result.calendar, old calendar) and result.steps.is_empty()
+
+  Ladder { calendar, steps: [] }
+}
 
 // Adds a step after the others. Its delay is in working days, and counts from the day that the step
 // before it succeeded. The first step's counts from the first day that the instrument is overdue.
 pub fn Ladder.add_step(edit self, take action: Action, delay: Size, take handler: Handler)
     fails LadderError {
+  spec before = (old @steps).map(step => (step.action, step.delay))
+
+  claim fails
+    == ((old @steps).any(step => step.action == action)
+      or (action == :quarantine and (old @steps).all(step => step.action != :notify_owner)))
+  claim @steps.map(step => (step.action, step.delay))
+    == if succeeds { before + [(action, delay)] } else { before }
+  claim identical(@calendar, old @calendar)
+
   if @has_step(action) { fail :repeated_step(action) }
   if action == :quarantine and not @has_step(:notify_owner) { fail :quarantine_before_notice }
   @steps.push(Step { action, delay, handler })
@@ -71,16 +87,18 @@ pub fn Ladder.next_step(self, instrument: Instrument) -> NextStep? {
   claim if result is some(next) {
     @calendar.is_working_day(next.on) and any at, step in @steps {
       step.action == next.action
-        and @steps[..at].all(earlier => instrument.has_done(earlier.action))
+        and @is_first_undone(at, instrument)
         and delay_start(instrument) <= next.on.day_number()
         and @calendar.working_days_in(delay_start(instrument), next.on.day_number()) == step.delay
     }
   }
 
-  // The ladder doesn't give up on an instrument while there's time left for a step.
+  claim if instrument.is_calibrated() { result is none }
+
+  // The ladder doesn't give up on an instrument while there's time left for its next step.
   claim if result is none and not instrument.is_calibrated() {
-    @steps.all(step => instrument.has_done(step.action)) or any step in @steps {
-      not instrument.has_done(step.action)
+    @steps.all(step => instrument.has_done(step.action)) or any at, step in @steps {
+      @is_first_undone(at, instrument)
         and @calendar.working_days_in(delay_start(instrument), workdays.last_day + 1) <= step.delay
     }
   }
@@ -213,6 +231,12 @@ fn call_handler(job: Job, step: Step) fails StepFailed {
 }
 
 claim never uses call_handler except [Ladder.run_next]
+
+spec fn Ladder.is_first_undone(self, at: Int, instrument: Instrument) -> Bool {
+  0 <= at < @steps.size
+    and not instrument.has_done(@steps[at].action)
+    and @steps[..at].all(earlier => instrument.has_done(earlier.action))
+}
 
 spec fn Ladder.is_due(self, instrument: Instrument, today: Date) -> Bool {
   @next_step(instrument) is some(next) and not today.is_before(next.on)

@@ -7,6 +7,9 @@ import time { Date }
 // 9999-12-31, which is the last day that a Date can hold.
 pub const last_day = 2_932_896
 
+// The claims that a day can't be found count up to `last_day`, so it mustn't be too early.
+pub proof fn no_date_is_after_last_day(day: Date) { claim day.day_number() <= last_day }
+
 pub type Calendar { closures: Set<Int> }
 
 // The closures may be in any order, and may repeat or fall on a weekend.
