@@ -129,6 +129,16 @@ pub fn Ladder.run_due(self, edit watchlist: Watchlist, today: Date) -> List<Atte
         or has_succeeded(job.id, :notify_owner))
   }
 
+  // No step is tried twice, whether it succeeded in an earlier run or has been tried in this one.
+  claim before call_handler(job, _) {
+    not has_done(old watchlist, job.id, job.action)
+      and not has_succeeded(job.id, job.action)
+      and not has_failed(job.id, job.action)
+  }
+
+  // Every step is judged by the day that was given, so none runs before its delay has passed.
+  claim before Ladder.run_next(_, _, _, day) { day == today }
+
   claim has_same_dates(old watchlist, watchlist)
   claim counts_only_successes(old watchlist, watchlist)
   claim adds_only_today(old watchlist, watchlist, today)
@@ -136,9 +146,13 @@ pub fn Ladder.run_due(self, edit watchlist: Watchlist, today: Date) -> List<Atte
   // The run finishes its work, however many instruments and steps there are.
   claim every id: Text { @is_caught_up(watchlist, id, today) }
 
+  claim reports_calls(result)
+
   var attempts = List<Attempt>()
   ids = watchlist.ids()
   for at, id in ids {
+    invariant reports_calls(attempts)
+    invariant every call_handler(job, _) failed _ { ids[..at].has(job.id) }
     invariant every other in ids[..at] { @is_caught_up(watchlist, other, today) }
     invariant has_same_dates(old watchlist, watchlist)
     invariant counts_only_successes(old watchlist, watchlist)
@@ -146,6 +160,8 @@ pub fn Ladder.run_due(self, edit watchlist: Watchlist, today: Date) -> List<Atte
 
     // Each success uses up a step, so this is enough to climb the whole ladder.
     for climbed in 0..@steps.size {
+      invariant reports_calls(attempts)
+      invariant every call_handler(job, _) failed _ { ids[..at].has(job.id) }
       invariant every other in ids[..at] { other == id or @is_caught_up(watchlist, other, today) }
       invariant every step in @steps[..climbed] { has_done(watchlist, id, step.action) }
       invariant has_same_dates(old watchlist, watchlist)
@@ -198,6 +214,25 @@ pub fn Ladder.run_next(self, edit watchlist: Watchlist, id: Str, today: Date) ->
     was is some(earlier)
       and watchlist.get(id) is some(later)
       and @next_step(later) == @next_step(earlier)
+  }
+
+  // The attempt that's returned, and the instrument's `failure`, say what really happened.
+  claim if call_handler never called { result is none and identical(watchlist, old watchlist) }
+  claim every call_handler(job, _) returned _ {
+    result == Attempt { job, outcome: :succeeded } and watchlist.get(id)?.failure is none
+  }
+
+  claim every call_handler(job, _) failed problem {
+    result == Attempt { job, outcome: :failed(problem.reason) }
+      and watchlist.get(id)?.failure is some(failure)
+      and failure.action == job.action
+      and failure.reason == problem.reason
+      and failure.since
+        == if was?.failure is some(earlier) and earlier.action == job.action {
+          earlier.since
+        } else {
+          today
+        }
   }
 
   // Unless a step succeeded, there's no more to do for this instrument in this run.
@@ -305,4 +340,14 @@ spec fn has_succeeded(id: Str, action: Action) -> Bool {
 
 spec fn has_failed(id: Str, action: Action) -> Bool {
   any call_handler(job, _) failed _ { job.id == id and job.action == action }
+}
+
+// There are as many attempts as calls of handlers, and each says how such a call ended.
+spec fn reports_calls(attempts: [Attempt]) -> Bool {
+  attempts.size == call_handler.calls.size and every attempt in attempts {
+    match attempt.outcome {
+      :succeeded => has_succeeded(attempt.job.id, attempt.job.action)
+      :failed(_) => has_failed(attempt.job.id, attempt.job.action)
+    }
+  }
 }

@@ -124,6 +124,7 @@ pub fn Watchlist.get(self, id: Str) -> read Instrument? { @instruments.get(id) }
 // Lists the instruments in the order that they were first watched.
 pub fn Watchlist.ids(self) -> List<Text> {
   claim every id: Text { result.has(id) == (@get(id) is not none) }
+  claim every at, id in result { not result[..at].has(id) }
 
   @instruments.keys()
 }
