@@ -7,7 +7,7 @@ must only panic explicitly
 
 import time { Date }
 
-import ./steps
+import ./steps { Step, call_handler }
 import ./watched
 import ./workdays
 
@@ -26,8 +26,6 @@ pub type Instrument = watched.Instrument
 pub type Success = watched.Success
 pub type WatchError = watched.WatchError
 pub type Watchlist = watched.Watchlist
-
-type Step { action: Action, delay: Size, handler: Handler }
 
 // A step's day is worked out each time that it's needed, so a closure that's declared on `calendar`
 // also moves the steps that are already waiting.
@@ -72,7 +70,7 @@ pub fn Ladder.add_step(edit self, take action: Action, delay: Size, take handler
 
   if @has_step(action) { fail :repeated_step(action) }
   if action == :quarantine and not @has_step(:notify_owner) { fail :quarantine_before_notice }
-  @steps.push(Step { action, delay, handler })
+  @steps.push(Step.new(action, delay, handler))
 }
 
 fn Ladder.has_step(self, action: Action) -> Bool { @steps.any(step => step.action == action) }
@@ -256,13 +254,6 @@ pub fn Ladder.run_next(self, edit watchlist: Watchlist, id: Str, today: Date) ->
   call_handler(job, step) catch e { outcome = :failed(e.reason) }
   watchlist.record_outcome(id, step.action, today, outcome)
   Attempt { job, outcome }
-}
-
-// A claim can't name a stored handler, so this gives its calls a name.
-fn call_handler(job: Job, step: Step) fails StepFailed {
-  proved require job.action == step.action
-
-  step.handler(job)
 }
 
 claim never uses call_handler except [Ladder.run_next]

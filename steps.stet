@@ -29,6 +29,20 @@ pub data StepFailed { reason: Text }
 
 pub type Handler = later fn(Job) fails StepFailed
 
+// The handler is private to this module, so the ladder can't call it without its claims seeing.
+pub type Step { pub readonly action: Action, pub readonly delay: Size, handler: Handler }
+
+pub fn Step.new(take action: Action, delay: Size, take handler: Handler) -> Step {
+  Step { action, delay, handler }
+}
+
+// A claim can't name a stored handler, so this gives its calls a name.
+pub fn call_handler(job: Job, step: Step) fails StepFailed {
+  proved require job.action == step.action
+
+  step.handler(job)
+}
+
 pub type Outcome = succeeded | failed(reason: Text)
 
 pub Outcome is Json
