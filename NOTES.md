@@ -5,6 +5,8 @@
 - **What does a delay count from?** We count from the day that the step before it succeeded, and for the first step from the day after the due date. So a late notice doesn't shorten the owner's time to act, but it does put off quarantine.
 - **Does a failing step hold up the rest?** We say yes, for every step. If the manager's copy keeps failing, quarantine waits for it.
 - **Does a calibration stop the ladder for good?** It does until the lab gives the instrument its next due date, which starts a new ladder from the first step.
+- **Does rule 6 cover a due date that's changed and then changed back?** We say that's a new ladder, so its steps run again, with the same `Job`s as before. Otherwise an owner whose extension was withdrawn could be quarantined with no new notice. The same goes for an instrument that's removed and watched again.
+- **May a lab reuse a due date that an early calibration settled?** We say no, however many calibrations later, since it can't be told from a stale row in the asset register. `watch` fails, and the lab has to choose another day.
 
 ## Rules that must always hold
 1. Adding n working days to a date gives a working day, with exactly n working days between the start and the result.

@@ -1,3 +1,5 @@
+import json
+
 import ./dates { date, march }
 
 fn scale_due_on(due: Date) -> Watchlist {
@@ -48,6 +50,36 @@ test "replaying an old calibration doesn't settle the next due date" {
   watchlist.watch("scale", march(30))
   expect watchlist.record_calibration("scale", march(each(8, 9))) fails :already_calibrated(..)
   expect watchlist.get("scale")?.is_calibrated() == false
+}
+
+type Day = Int where 1 <= it <= 8
+type Change = watch(Day) | calibrate(Day) | restart
+
+test "a due date is refused exactly when some calibration has dealt with it" (
+  changes: List<Change>,
+) {
+  var watchlist = scale_due_on(march(8)), due = 8
+  var calibrations = List<(Int, Int)>()  // Each has its day, and the due date at that time.
+  for change in changes {
+    match change {
+      :watch(day) => if calibrations.any(((on, settled)) => day <= on or day == settled) {
+        expect watchlist.watch("scale", march(day)) fails :already_calibrated(..)
+      } else {
+        watchlist.watch("scale", march(day))
+        due = day
+      }
+      :calibrate(day) => if calibrations.all(((on, _)) => on < day) {
+        watchlist.record_calibration("scale", march(day))
+        calibrations.push((day, due))
+      } else {
+        expect watchlist.record_calibration("scale", march(day)) fails :already_calibrated(..)
+      }
+      :restart => watchlist = json.decode<Watchlist>(json.encode(watchlist))
+    }
+
+    expect watchlist.get("scale")?.is_calibrated()
+      == calibrations.any(((_, settled)) => settled == due)
+  }
 }
 
 test "a mistyped id is refused" {

@@ -1,6 +1,7 @@
 // Compares the package with a model that counts days down one at a time, and has no date
 // arithmetic.
 
+import json
 import recall { Action, Watchlist }
 import runs
 
@@ -112,6 +113,9 @@ fn compare_with_model(delays: [Size; 3], days: [Day]) {
     Lab.set_failing(day.failing)
     attempts = ladder.run_due(edit watchlist, march(today))
     expect attempts.map(it => (it.job.id, it.job.action, it.outcome == :succeeded)) == expected
+
+    // Whatever state a run leaves can be saved, and reads back the same.
+    expect json.decode<Watchlist>(json.encode(watchlist)).get("scale") == watchlist.get("scale")
   }
 }
 

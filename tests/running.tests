@@ -136,6 +136,19 @@ test "the same due date keeps its progress, and a new one needs a new notice" {
   })
 }
 
+// NOTES.md has this as an open question.
+test "a due date that's changed and changed back needs a new notice too" {
+  runs.keeping(() => {
+    ladder = usual_ladder([0, 1, 1])
+    var watchlist = watching(["scale"], march(1))
+    expect run_daily(ladder, edit watchlist, 2, 3)
+      == ["2 scale notify_owner", "3 scale copy_manager"]
+    watchlist.watch("scale", march(30))
+    watchlist.watch("scale", march(1))
+    expect run_daily(ladder, edit watchlist, 4, 4) == ["4 scale notify_owner"]
+  })
+}
+
 test "an owner keeps the whole delay, however overdue the instrument or wrong the clock" {
   runs.keeping(() => {
     ladder = usual_ladder([1, 2, 2])
