@@ -68,16 +68,25 @@ Steps run in order. A delay counts from the day that the step before succeeded, 
 - Adding n working days gives a working day, with exactly n working days from the start up to it. It gives none only if that would be after the year 9999.
 - The quarantine handler is never called until the owner's notice has succeeded, for that instrument and that due date.
 - Recording a calibration marks the instrument as calibrated, no run undoes that, and no handler is called for such an instrument.
-- A step becomes done when its handler succeeds, and no run marks one done in any other way. If the handler fails, the same step is still due.
-- `run_next` calls a handler exactly when a step is due, and never for a step that's done. A step is due only once the instrument is overdue, the steps before it are done and its delay has passed.
+- `watch` keeps the last calibration. It refuses exactly the due dates that a calibration has settled, and those on or before a calibration, until the instrument is removed. A calibration is refused only if the id is unknown or it's no newer than the last.
+- A step becomes done when its handler succeeds, and no run marks one done in any other way. The success is recorded on the day of that run, and the next step's delay counts from it. If the handler fails, the same step is still due.
+- `run_next` calls a handler exactly when a step is due, and never for a step that's done. A step is due once the instrument is overdue, the steps before it are done and the delay that it was added with has passed. The attempt that's returned, and the instrument's `failure`, say how that call ended.
+- `run_due` finishes its work, however many instruments and steps there are. When it returns, any step that's still due was tried in that run and failed, so every run retries a failed step that's due. It runs no step early and tries none twice. It returns as many attempts as it made, and each one really succeeded or failed as it says.
 
-These assume that a handler doesn't run a ladder itself, and that nobody forges the saved watchlist.
+The proofs stop here:
+
+- They follow a step as far as the one line that calls its handler. They assume that a handler returns or fails, and doesn't run a ladder itself.
+- They're about the watchlist that you pass in. A step can run again if you load an older save, change the due date and change it back, or remove the instrument and watch it again.
+- They trust the dates that you give, including `today`.
+
+## What's checked at run time
+
+A saved watchlist is refused as it's read if it has a quarantine with no notice before it, the same step done twice, steps whose days go backward, or a step that succeeded on or before the due date. It's proved that the package never makes such a history. A forged one that keeps these rules is believed.
 
 ## What's only tested
 
-- That `run_due` reaches every instrument with a step that's due, and that the attempts and failures that are reported are right.
-- That each step keeps the delay and the handler that it was added with.
-- Which stale due dates and replayed calibrations are refused.
-- Saving and loading.
+- That each step calls the handler that it was added with, and that the handler's failure is passed on.
+- The order of the attempts that `run_due` returns, and their reasons.
+- That a watchlist reads back as it was saved.
 
-The tests also compare the ladder with a simple model, over generated months of closures, failures and calibrations.
+The tests also compare the ladder with a simple model, over generated months of closures, failures and calibrations, and compare the refused due dates with a plain list of calibrations.
