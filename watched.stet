@@ -223,6 +223,14 @@ internal fn Watchlist.record_outcome(
 ) {
   proved require @get(id) is some(instrument) and instrument.may_record(action, today)
 
+  claim is_same_apart_from(id, old self, self)
+  claim (old self).get(id) is some(was)
+    and @get(id) is some(now)
+    and now.due == was.due
+    and now.last_calibration == was.last_calibration
+    and now.done
+      == if outcome is :succeeded { was.done + [Success { action, on: today }] } else { was.done }
+
   edit instrument = @instruments.get(id) else panic("the ladder has just looked this id up")
   instrument.record_outcome(action, today, outcome)
 }
