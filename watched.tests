@@ -95,6 +95,15 @@ test "removing an instrument keeps the others in order" {
   expect watchlist.ids() == ["oven", "gauge"]
 }
 
+test "many instruments can be removed from a long watchlist" {
+  ids = List.filled_by(100_000, number => "gauge-{number}")
+  var watchlist = Watchlist.new()
+  for id in ids { watchlist.watch(id, march(5)) }
+  for id in ids[..50_000] { watchlist.remove(id) }
+
+  expect watchlist.ids() == ids[50_000..]
+}
+
 expect "{WatchError.unknown_instrument("oven")}" == "oven isn't on the watchlist"
 
 expect "{WatchError.already_calibrated("oven", march(9))}"
