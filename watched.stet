@@ -105,7 +105,10 @@ WatchError is Shown {
   }
 }
 
-pub type Watchlist { instruments: Map<Text, Instrument> }
+// A Map can only remove an entry quickly by moving another, so `arrival` keeps the order.
+type Entry { instrument: Instrument, arrival: Int }
+
+pub type Watchlist { entries: Map<Text, Entry>, next_arrival: Int }
   // No method, even one that's added later, brings back a due date that a calibration has settled.
   claim every method except [remove] { keeps_settled(old self, self) }
 
@@ -113,20 +116,44 @@ pub type Watchlist { instruments: Map<Text, Instrument> }
 // time.
 pub Watchlist is Json { is_saved = true }
 
+// The instruments are saved in order, so their arrivals needn't be.
+pub data SavedWatchlist { instruments: Map<Text, Instrument> }
+
+pub Watchlist is StandIn {
+  fn stand_in(self) -> SavedWatchlist {
+    claim every id: Text { result.instruments.get(id) == @get(id) }
+
+    SavedWatchlist { instruments: Map.of(@ids(), id => (id, @entries[id].instrument)) }
+  }
+
+  fn from_stand_in(take saved: SavedWatchlist) -> Watchlist? {
+    claim result is some(loaded) and every id: Text { loaded.get(id) == saved.instruments.get(id) }
+
+    var entries = Map<Text, Entry>()
+    for id, instrument in saved.instruments {
+      entries[id] = Entry { instrument, arrival: entries.size }
+    }
+
+    Watchlist { entries, next_arrival: entries.size }
+  }
+}
+
 pub fn Watchlist.new() -> Watchlist {
   claim every id: Text { result.get(id) is none }
 
-  Watchlist { instruments: Map() }
+  Watchlist { entries: Map(), next_arrival: 0 }
 }
 
-pub fn Watchlist.get(self, id: Str) -> read Instrument? { @instruments.get(id) }
+pub fn Watchlist.get(self, id: Str) -> read Instrument? { @entries.get(id)?.instrument }
 
 // Lists the instruments in the order that they were first watched.
 pub fn Watchlist.ids(self) -> List<Text> {
   claim every id: Text { result.has(id) == (@get(id) is not none) }
   claim every at, id in result { not result[..at].has(id) }
 
-  @instruments.keys()
+  var ids = @entries.keys()
+  ids.sort_by_int(id => @entries.get(id)?.arrival else panic("the id is one of the keys"))
+  ids
 }
 
 // Sets an instrument's due date. Giving the same one again changes nothing, and another one starts
@@ -153,7 +180,12 @@ pub fn Watchlist.watch(edit self, id: Str, due: Date) fails WatchError {
     }
   }
 
-  edit instrument = @instruments.get_or_insert(id, Instrument { due })
+  if not @entries.has(id) {
+    @entries[id] = Entry { instrument: Instrument { due }, arrival: @next_arrival }
+    @next_arrival += 1
+  }
+
+  edit instrument = @entries[id].instrument
   if instrument.last_calibration is some(calibration) and instrument.has_settled(due) {
     fail :already_calibrated(id, calibration.on)
   }
@@ -191,7 +223,8 @@ pub fn Watchlist.record_calibration(edit self, id: Str, on: Date) fails WatchErr
   claim @get(id)?.done == (old self).get(id)?.done
   claim is_same_apart_from(id, old self, self)
 
-  edit instrument = @instruments.get(id) else fail :unknown_instrument(id)
+  edit entry = @entries.get(id) else fail :unknown_instrument(id)
+  edit instrument = entry.instrument
   var settled_earlier = List<Date>()
   if instrument.last_calibration is some(last) {
     if on <= last.on { fail :already_calibrated(id, last.on) }
@@ -209,8 +242,7 @@ pub fn Watchlist.remove(edit self, id: Str) fails WatchError {
   claim @get(id) is none
   claim is_same_apart_from(id, old self, self)
 
-  if not @instruments.has(id) { fail :unknown_instrument(id) }
-  @instruments.retain((other, _) => other != id)
+  if @entries.swap_remove(id) is none { fail :unknown_instrument(id) }
 }
 
 // Only the ladder may call this, so that no step is done without its handler.
@@ -231,8 +263,21 @@ internal fn Watchlist.record_outcome(
     and now.done
       == if outcome is :succeeded { was.done + [Success { action, on: today }] } else { was.done }
 
-  edit instrument = @instruments.get(id) else panic("the ladder has just looked this id up")
-  instrument.record_outcome(action, today, outcome)
+  claim @get(id)?.failure == match outcome {
+    :succeeded => none
+    :failed(reason) => Failure {
+      action,
+      reason,
+      since: if (old self).get(id)?.failure is some(earlier) and earlier.action == action {
+        earlier.since
+      } else {
+        today
+      },
+    }
+  }
+
+  edit entry = @entries.get(id) else panic("the ladder has just looked this id up")
+  entry.instrument.record_outcome(action, today, outcome)
 }
 
 // The due dates that a calibration deals with. The claims use this and not `has_settled`, so that a

@@ -95,6 +95,30 @@ test "removing an instrument keeps the others in order" {
   expect watchlist.ids() == ["oven", "gauge"]
 }
 
+type Name = scale | oven | gauge | probe
+type Listing = watch(Name, Day) | remove(Name) | restart
+
+test "instruments stay in the order that they were watched, through removals and restarts" (
+  changes: List<Listing>,
+) {
+  var watchlist = Watchlist.new(), order = List<Text>()
+  for change in changes {
+    match change {
+      :watch(name, day) => {
+        watchlist.watch(name.name, march(day))
+        order.push_unique(name.name)
+      }
+      :remove(name) => if order.find(name.name) is some(at) {
+        watchlist.remove(name.name)
+        _ = order.remove(at)
+      }
+      :restart => watchlist = json.decode<Watchlist>(json.encode(watchlist))
+    }
+
+    expect watchlist.ids() == order
+  }
+}
+
 test "many instruments can be removed from a long watchlist" {
   ids = List.filled_by(100_000, number => "gauge-{number}")
   var watchlist = Watchlist.new()
