@@ -145,11 +145,12 @@ pub fn Ladder.run_due(self, edit watchlist: Watchlist, today: Date) -> List<Atte
   claim every id: Text { @is_caught_up(watchlist, id, today) }
 
   claim reports_calls(result)
+  claim has_every_call(result)
 
   var attempts = List<Attempt>()
   ids = watchlist.ids()
   for at, id in ids {
-    invariant reports_calls(attempts)
+    invariant reports_calls(attempts) and has_every_call(attempts)
     invariant every call_handler(job, _) failed _ { ids[..at].has(job.id) }
     invariant every other in ids[..at] { @is_caught_up(watchlist, other, today) }
     invariant has_same_dates(old watchlist, watchlist)
@@ -158,7 +159,7 @@ pub fn Ladder.run_due(self, edit watchlist: Watchlist, today: Date) -> List<Atte
 
     // Each success uses up a step, so this is enough to climb the whole ladder.
     for climbed in 0..@steps.size {
-      invariant reports_calls(attempts)
+      invariant reports_calls(attempts) and has_every_call(attempts)
       invariant every call_handler(job, _) failed _ { ids[..at].has(job.id) }
       invariant every other in ids[..at] { other == id or @is_caught_up(watchlist, other, today) }
       invariant every step in @steps[..climbed] { has_done(watchlist, id, step.action) }
@@ -355,4 +356,12 @@ spec fn reports_calls(attempts: [Attempt]) -> Bool {
       :failed(_) => has_failed(attempt.job.id, attempt.job.action)
     }
   }
+}
+
+// No call of a handler is left out of the attempts, and each is there with its own job and reason.
+spec fn has_every_call(attempts: [Attempt]) -> Bool {
+  (every call_handler(job, _) returned _ { attempts.has(Attempt { job, outcome: :succeeded }) })
+    and every call_handler(job, _) failed problem {
+      attempts.has(Attempt { job, outcome: :failed(problem.reason) })
+    }
 }

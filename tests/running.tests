@@ -70,6 +70,18 @@ test "one instrument's failure holds up no other, and can be retried on the same
   expect before Lab.quarantine(id) { Lab.notify(id) returned :ok }
 }
 
+test "a run reports each attempt with the job that its handler was given" {
+  Lab.copy_manager.answer_next(:down)
+  runs.keeping(() => {
+    var watchlist = watching(["scale"], march(1))
+    notice = Job { action: :notify_owner, id: "scale", due: march(1) }
+    expect usual_ladder([0, 0, 0]).run_due(edit watchlist, march(4)) == [
+      Attempt { job: notice, outcome: :succeeded },
+      Attempt { job: Job { ..notice, action: :copy_manager }, outcome: :failed("no manager") },
+    ]
+  })
+}
+
 test "one run climbs a long ladder for every instrument, and the next retries every failure" {
   ids = List.filled_by(1500, number => "gauge-{number}")
   reminders = List.filled_by(12, number => Action.custom("reminder {number}"))
