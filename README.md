@@ -15,7 +15,8 @@ import time { Date }
 
 // A handler fails with StepFailed to have its step retried. This one stands in for sending mail.
 fn write_letter(job: Job) {
-  io.save("letters/{job.id}-{job.action}.txt", "{job.id} was due on {job.due}.\n") catch e {
+  name = "{job.id}-{job.action}".percent_encode()  // An id may have a slash, as in BAL/007.
+  io.save("letters/{name}.txt", "{job.id} was due on {job.due}.\n") catch e {
     fail StepFailed { reason: "{e}" }
   }
 }
