@@ -1,7 +1,11 @@
 # Notes
 
 ## Open questions
-- **Which days are "between" a start and a result?** We count the start and not the result. That's the only way to count that keeps rule 1 when 0 days are added to a Saturday, without going back in time. So Friday + 1 is Monday, Saturday + 0 is Monday, and Saturday + 1 is Tuesday.
+- **Should any calibration settle the current due date, however far ahead that is?** We say yes, as the spec does. But the instrument is then never chased, with no warning, if the lab enters last year's calibration for a newly watched instrument, or gives the next due date before it records the calibration. The alternative is for `record_calibration` to be told which due date it settles.
+- **Should a calibration also settle a due date that had been replaced?** We say no, since a lab may bring a due date forward. So if March 15 is extended to April 30 and the instrument is calibrated on March 10, a stale row with March 15 starts a ladder, up to quarantine. The alternative is to remember and refuse every earlier due date.
+- **Should a run be refused if `today` is before a step that's been recorded?** We say no. So after one run with the clock in 2072, an instrument whose step ran then waits until 2072, with no warning, unless its due date is changed.
+- **May a step run on a day that the lab is closed?** We say yes, once its first possible day has come. So a missed or failed quarantine can happen on a weekend. The alternative is to wait for the next working day.
+- **Which days are "between" a start and a result?** We count the start and not the result. So Friday + 1 is Monday, Saturday + 0 is Monday, and Saturday + 1 is Tuesday. Counting neither end would also keep rule 1, and would make Friday + 1 Tuesday.
 - **What does a delay count from?** We count from the day that the step before it succeeded, and for the first step from the day after the due date. So a late notice doesn't shorten the owner's time to act, but it does put off quarantine.
 - **Does a failing step hold up the rest?** We say yes, for every step. If the manager's copy keeps failing, quarantine waits for it.
 - **Does a calibration stop the ladder for good?** It does until the lab gives the instrument its next due date, which starts a new ladder from the first step.
@@ -24,5 +28,6 @@
 - A failed step is retried on every later run, with no limit and no pause of its own. A calibration ends the retries, and clears the instrument's `failure`.
 - Working days only set a step's first possible day. From then on it runs whenever the ladder is run, even on a weekend.
 - Changing an instrument's due date starts its ladder afresh, so the owner gets a new notice before any quarantine.
-- If the ladder is changed, an instrument goes on from the first step that it hasn't done, even one that was added before steps that it has.
+- If the ladder is changed, an instrument goes on from the first step that it hasn't done, even one that was added before steps that it has. That step's delay counts from the instrument's latest success. If a failing step is dropped, its `failure` stays until the next attempt, calibration or due date.
+- `ids` and `run_due` take the instruments in the order that they were watched, even after a restart. One that's removed and watched again goes last.
 - A saved watchlist can't be read if it has a quarantine with no notice before it, the same step done twice, steps whose days go backward, or a step that succeeded on or before the due date.

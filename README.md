@@ -62,17 +62,19 @@ demo/main.stet plays out two weeks, with a closure, a retry and a calibration. T
 
 Steps run in order. A delay counts from the day that the step before succeeded, and the first counts from the day after the due date. A step that fails holds up that instrument's later steps, and is retried on the next run.
 
+**Record a calibration before you give the next due date.** A calibration settles the due date that the instrument has at that moment, however far ahead it is, and a settled date is never chased. So to enter an instrument with a past calibration, watch it with that day as its due date, record the calibration, and then watch it with its real due date.
+
 **Saving is your job.** If the program crashes or a handler panics before you've saved the watchlist, the steps since the last save run again. So make handlers safe to repeat, with the `Job` as an idempotency key. In a long run, call `run_next` in a loop to save and to record calibrations between steps. Let only one process at a time work on a saved watchlist.
 
 ## What's proved
 
 - Adding n working days gives a working day, with exactly n working days from the start up to it. It gives none only if that would be after the year 9999.
 - The quarantine handler is never called until the owner's notice has succeeded, for that instrument and that due date.
-- Recording a calibration marks the instrument as calibrated, no run undoes that, and no handler is called for such an instrument.
-- `watch` keeps the last calibration. It refuses exactly the due dates that a calibration has settled, and those on or before a calibration, until the instrument is removed. A calibration is refused only if the id is unknown or it's no newer than the last.
+- Recording a calibration marks the instrument as calibrated, no run undoes that, and no handler is called for it until `watch` gives it another due date.
+- `watch` keeps the last calibration. It refuses exactly the due dates that the instrument had when a calibration was recorded, and those on or before a calibration, until the instrument is removed. A calibration is refused only if the id is unknown or it's no newer than the last.
 - A step becomes done when its handler succeeds, and no run marks one done in any other way. The success is recorded on the day of that run, and the next step's delay counts from it. If the handler fails, the same step is still due.
 - `run_next` calls a handler exactly when a step is due, and never for a step that's done. A step is due once the instrument is overdue, the steps before it are done and the delay that it was added with has passed. The attempt that's returned, and the instrument's `failure`, say how that call ended.
-- `run_due` finishes its work, however many instruments and steps there are. When it returns, any step that's still due was tried in that run and failed, so every run retries a failed step that's due. It runs no step early and tries none twice. It returns as many attempts as it made, and each one really succeeded or failed as it says.
+- `run_due` finishes its work, however many instruments and steps there are. When it returns, any step that's still due was tried in that run and failed, so every run retries a failed step that's due. It runs no step early and tries none twice. It returns one attempt for each call of a handler, with that call's job, whether it succeeded and why it failed.
 
 The proofs stop here:
 
@@ -87,7 +89,8 @@ A saved watchlist is refused as it's read if it has a quarantine with no notice 
 ## What's only tested
 
 - That each step calls the handler that it was added with, and that the handler's failure is passed on.
-- The order of the attempts that `run_due` returns, and their reasons.
+- The order of `ids`, and of the attempts that `run_due` returns.
 - That a watchlist reads back as it was saved.
+- That each call stays quick with 300,000 instruments.
 
 The tests also compare the ladder with a simple model, over generated months of closures, failures and calibrations, and compare the refused due dates with a plain list of calibrations.

@@ -148,6 +148,20 @@ test "the same due date keeps its progress, and a new one needs a new notice" {
   })
 }
 
+// NOTES.md has this as an open question, and README.md gives the order that works.
+test "a past calibration settles the coming due date, unless it's recorded first" {
+  runs.keeping(() => {
+    last_year = date("2026-03-01")
+    var watchlist = watching(["scale"], march(1))
+    watchlist.record_calibration("scale", last_year)
+
+    watchlist.watch("oven", last_year)
+    watchlist.record_calibration("oven", last_year)
+    watchlist.watch("oven", march(1))
+    expect run_daily(usual_ladder([0, 1, 1]), edit watchlist, 2, 2) == ["2 oven notify_owner"]
+  })
+}
+
 // NOTES.md has this as an open question.
 test "a due date that's changed and changed back needs a new notice too" {
   runs.keeping(() => {
