@@ -255,17 +255,10 @@ pub fn Ladder.run_next(self, edit watchlist: Watchlist, id: Str, today: Date) ->
   call_handler(job, step) catch e { outcome = :failed(e.reason) }
   watchlist.record_outcome(id, step.action, today, outcome)
 
-  // These two steps shorten the proofs of the claims on `done`.
+  // This step shortens the proofs of the claims on `done`.
   prove every action: Action {
     has_done(watchlist, id, action)
       == (has_done(old watchlist, id, action) or (action == job.action and outcome is :succeeded))
-  }
-
-  prove every other: Text {
-    every action: Action {
-      has_succeeded(other, action)
-        == (other == id and action == job.action and outcome is :succeeded)
-    }
   }
 
   Attempt { job, outcome }
