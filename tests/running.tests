@@ -162,6 +162,23 @@ test "a past calibration settles the coming due date, unless it's recorded first
   })
 }
 
+test "last year's calibration doesn't stop this year's notice" {
+  runs.keeping(() => {
+    var watchlist = watching(["bal"], march(15))
+    watchlist.record_calibration("bal", date("2026-03-15")) catch _ {}
+    expect run_daily(usual_ladder([0, 3, 5]), edit watchlist, 16, 16) == ["16 bal notify_owner"]
+  })
+}
+
+test "giving the next due date before the calibration doesn't stop next year's notice" {
+  runs.keeping(() => {
+    var watchlist = watching(["bal"], march(15))
+    watchlist.watch("bal", date("2028-03-10"))
+    watchlist.record_calibration("bal", march(10)) catch _ {}
+    expect usual_ladder([0, 3, 5]).run_due(edit watchlist, date("2028-03-13")).size == 1
+  })
+}
+
 // NOTES.md has this as an open question.
 test "a due date that's changed and changed back needs a new notice too" {
   runs.keeping(() => {
