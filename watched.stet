@@ -197,7 +197,7 @@ pub fn Watchlist.watch(edit self, id: Str, due: Date) fails WatchError {
 
 // Stops the instrument's ladder, until `watch` gives it its next due date. It refuses a calibration
 // that's no newer than the last, or replaying last year's would stop this year's ladder.
-pub fn Watchlist.record_calibration(edit self, id: Str, on: Date) fails WatchError {
+pub fn Watchlist.record_calibration(edit self, id: Str, on: Date, due: Date) fails WatchError {
   claim succeeds
     == ((old self).get(id) is some(was)
       and not (was.last_calibration is some(last) and on <= last.on))
@@ -213,9 +213,17 @@ pub fn Watchlist.record_calibration(edit self, id: Str, on: Date) fails WatchErr
 
   // It settles this due date and all up to its own day, and adds no other to those already settled.
   claim if succeeds and (old self).get(id) is some(was) and @get(id) is some(now) {
-    every due: Date {
-      is_settled(now.last_calibration, due)
-        == (due == was.due or due <= on or is_settled(was.last_calibration, due))
+    every date: Date {
+      is_settled(now.last_calibration, date)
+        == (date == was.due or date <= on or is_settled(was.last_calibration, date))
+    }
+  }
+
+  // Whatever else it settles, it never stops the ladder of a date after both its day and its due
+  // date.
+  claim every later: Date {
+    if due < later and on < later and is_settled(@get(id)?.last_calibration, later) {
+      is_settled((old self).get(id)?.last_calibration, later)
     }
   }
 
@@ -228,8 +236,9 @@ pub fn Watchlist.record_calibration(edit self, id: Str, on: Date) fails WatchErr
   var settled_earlier = List<Date>()
   if instrument.last_calibration is some(last) {
     if on <= last.on { fail :already_calibrated(id, last.on) }
-    settled_earlier =
-      (last.settled_earlier + [last.settled_due]).filter(due => on < due and due != instrument.due)
+    settled_earlier = (last.settled_earlier + [last.settled_due]).filter(
+      date => on < date and date != instrument.due
+    )
   }
 
   instrument.last_calibration = Calibration { on, settled_due: instrument.due, settled_earlier }

@@ -11,7 +11,7 @@ fn scale_due_on(due: Date) -> Watchlist {
 test "a calibration holds until the next due date is given" {
   var watchlist = scale_due_on(march(5))
   expect watchlist.get("scale")?.is_calibrated() == false
-  watchlist.record_calibration("scale", march(9))
+  watchlist.record_calibration("scale", march(9), due: march(5))
   expect watchlist.get("scale")?.is_calibrated() == true
   watchlist.watch("scale", date("2028-03-09"))
   expect watchlist.get("scale")?.is_calibrated() == false
@@ -20,7 +20,7 @@ test "a calibration holds until the next due date is given" {
 test "a stale due date can't undo a calibration, whether that was early or late" {
   calibrated = march(each(2, 5, 9))
   var watchlist = scale_due_on(march(5))
-  watchlist.record_calibration("scale", calibrated)
+  watchlist.record_calibration("scale", calibrated, due: march(5))
   stale = each(march(1), march(5), calibrated)
   expect watchlist.watch("scale", stale) fails :already_calibrated("scale", calibrated)
   watchlist.watch("scale", march(30))
@@ -29,9 +29,9 @@ test "a stale due date can't undo a calibration, whether that was early or late"
 
 test "a second calibration doesn't forget the due date that the first one settled" {
   var watchlist = scale_due_on(march(30))
-  watchlist.record_calibration("scale", march(1))
+  watchlist.record_calibration("scale", march(1), due: march(30))
   watchlist.watch("scale", date("2028-03-01"))
-  watchlist.record_calibration("scale", march(10))
+  watchlist.record_calibration("scale", march(10), due: date("2028-03-01"))
   expect watchlist.watch("scale", march(30)) fails :already_calibrated("scale", march(10))
   expect watchlist.get("scale")?.is_calibrated() == true
   expect watchlist.watch("scale", date("2028-03-10")) succeeds
@@ -39,16 +39,20 @@ test "a second calibration doesn't forget the due date that the first one settle
 
 test "an early calibration may bring the due date forward" {
   var watchlist = scale_due_on(march(30))
-  watchlist.record_calibration("scale", march(1))
+  watchlist.record_calibration("scale", march(1), due: march(30))
   watchlist.watch("scale", march(15))
   expect watchlist.get("scale")?.due == march(15)
 }
 
 test "replaying an old calibration doesn't settle the next due date" {
   var watchlist = scale_due_on(march(5))
-  watchlist.record_calibration("scale", march(9))
+  watchlist.record_calibration("scale", march(9), due: march(5))
   watchlist.watch("scale", march(30))
-  expect watchlist.record_calibration("scale", march(each(8, 9))) fails :already_calibrated(..)
+  expect watchlist.record_calibration(
+    "scale",
+    march(each(8, 9)),
+    due: march(each(5, 30)),
+  ) fails :already_calibrated(..)
   expect watchlist.get("scale")?.is_calibrated() == false
 }
 
@@ -69,10 +73,14 @@ test "a due date is refused exactly when some calibration has dealt with it" (
         due = day
       }
       :calibrate(day) => if calibrations.all(((on, _)) => on < day) {
-        watchlist.record_calibration("scale", march(day))
+        watchlist.record_calibration("scale", march(day), due: march(due))
         calibrations.push((day, due))
       } else {
-        expect watchlist.record_calibration("scale", march(day)) fails :already_calibrated(..)
+        expect watchlist.record_calibration(
+          "scale",
+          march(day),
+          due: march(due),
+        ) fails :already_calibrated(..)
       }
       :restart => watchlist = json.decode<Watchlist>(json.encode(watchlist))
     }
@@ -84,7 +92,9 @@ test "a due date is refused exactly when some calibration has dealt with it" (
 
 test "a mistyped id is refused" {
   var watchlist = scale_due_on(march(5))
-  expect watchlist.record_calibration("Scale", march(9)) fails :unknown_instrument("Scale")
+  expect watchlist.record_calibration("Scale", march(9), due: march(5)) fails :unknown_instrument(
+    "Scale"
+  )
   expect watchlist.remove("Scale") fails :unknown_instrument("Scale")
 }
 

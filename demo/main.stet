@@ -42,7 +42,7 @@ fn main() {
 
     for today in march(1).through(march(14)) {
       if today == march(9) {
-        watchlist.record_calibration("scale", on: today)
+        watchlist.record_calibration("scale", on: today, due: march(1))
         Console.print("{today} scale: calibrated")
       }
 

@@ -46,7 +46,11 @@ fn main() {
       if ladder.run_due(edit watchlist, march(3)).size != ids.size { panic("a step was missed") }
     })
 
-    time_each("record_calibration", ids, id => watchlist.record_calibration(id, march(4)))
+    time_each(
+      "record_calibration",
+      ids,
+      id => watchlist.record_calibration(id, march(4), due: march(1)),
+    )
     time_each("a new due date", ids, id => watchlist.watch(id, march(30)))
     time_once("a restart", () => watchlist = json.decode<Watchlist>(json.encode(watchlist)))
     time_each("remove and watch again", ids, id => {

@@ -4,6 +4,7 @@
 import json
 import recall { Action, Watchlist }
 import runs
+import time { Date }
 
 import ../dates { march }
 import ./lab { Lab, usual_ladder, watching }
@@ -63,15 +64,17 @@ fn Modeled.run(
   tried
 }
 
+fn date_of(day: Int) -> Date { march(1).plus_days(day - 1) else panic("it's in 2027") }
+
 fn apply(event: Event, today: Int, edit watchlist: Watchlist, edit model: List<Modeled>) {
   match event {
     :calibrate(name) => {
-      watchlist.record_calibration(name.name, march(today))
+      watchlist.record_calibration(name.name, march(today), due: date_of(model[Int(name)].due))
       model[Int(name)].settled_due = model[Int(name)].due
     }
     :reschedule(name, lead) => {
       due = today + lead
-      date = march(1).plus_days(due - 1) else panic("it's in 2027")
+      date = date_of(due)
       edit modeled = model[Int(name)]
       if modeled.settled_due == due {
         expect watchlist.watch(name.name, date) fails :already_calibrated(..)

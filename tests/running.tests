@@ -125,7 +125,7 @@ test "a calibration stops the ladder at any step, even one that's waiting for a 
       expect ladder.run_next(edit watchlist, "scale", march(2))?.outcome is some(:failed(_))
     }
 
-    watchlist.record_calibration("scale", march(2))
+    watchlist.record_calibration("scale", march(2), due: march(1))
     expect run_daily(ladder, edit watchlist, 2, 31).is_empty()
     expect ladder.run_due(edit watchlist, date("9999-12-31")).is_empty()
     expect watchlist.get("scale")?.failure is none
@@ -141,7 +141,10 @@ test "the same due date keeps its progress, and a new one needs a new notice" {
     expect run_daily(ladder, edit watchlist, 2, 2) == ["2 scale notify_owner"]
     watchlist.watch("scale", march(1))
     expect run_daily(ladder, edit watchlist, 3, 3) == ["3 scale copy_manager"]
-    if each(false, true) { watchlist.record_calibration("scale", march(3)) }
+    if each(false, true) {
+      watchlist.record_calibration("scale", march(3), due: march(1))
+    }
+
     watchlist.watch("scale", march(15))
     expect run_daily(ladder, edit watchlist, 4, 31)
       == ["16 scale notify_owner", "17 scale copy_manager", "18 scale quarantine"]
@@ -153,10 +156,10 @@ test "a past calibration settles the coming due date, unless it's recorded first
   runs.keeping(() => {
     last_year = date("2026-03-01")
     var watchlist = watching(["scale"], march(1))
-    watchlist.record_calibration("scale", last_year)
+    watchlist.record_calibration("scale", last_year, due: march(1))
 
     watchlist.watch("oven", last_year)
-    watchlist.record_calibration("oven", last_year)
+    watchlist.record_calibration("oven", last_year, due: last_year)
     watchlist.watch("oven", march(1))
     expect run_daily(usual_ladder([0, 1, 1]), edit watchlist, 2, 2) == ["2 oven notify_owner"]
   })
@@ -165,7 +168,7 @@ test "a past calibration settles the coming due date, unless it's recorded first
 test "last year's calibration doesn't stop this year's notice" {
   runs.keeping(() => {
     var watchlist = watching(["bal"], march(15))
-    watchlist.record_calibration("bal", date("2026-03-15")) catch _ {}
+    watchlist.record_calibration("bal", date("2026-03-15"), due: date("2026-03-15")) catch _ {}
     expect run_daily(usual_ladder([0, 3, 5]), edit watchlist, 16, 16) == ["16 bal notify_owner"]
   })
 }
@@ -174,7 +177,7 @@ test "giving the next due date before the calibration doesn't stop next year's n
   runs.keeping(() => {
     var watchlist = watching(["bal"], march(15))
     watchlist.watch("bal", date("2028-03-10"))
-    watchlist.record_calibration("bal", march(10)) catch _ {}
+    watchlist.record_calibration("bal", march(10), due: march(15)) catch _ {}
     expect usual_ladder([0, 3, 5]).run_due(edit watchlist, date("2028-03-13")).size == 1
   })
 }

@@ -19,7 +19,7 @@ fn run_from(saved: Str, day: Int) -> Text {
 
 test "a restart neither repeats a step, loses a retry nor forgets a calibration" {
   var watchlist = watching(["scale", "oven"], march(1))
-  watchlist.record_calibration("oven", march(1))
+  watchlist.record_calibration("oven", march(1), due: march(1))
   Lab.notify.answer_next(:down)
   var saved = json.encode(watchlist)
   for day in 1..=12 { saved = run_from(saved, day) }
@@ -32,7 +32,7 @@ test "a restart neither repeats a step, loses a retry nor forgets a calibration"
 
 test "the saved form has the progress, the failure and the calibration" {
   var watchlist = watching(["scale", "oven"], march(1))
-  watchlist.record_calibration("oven", march(1))
+  watchlist.record_calibration("oven", march(1), due: march(1))
   Lab.copy_manager.answer_next(:down)
   saved = run_from(run_from(json.encode(watchlist), 2), 3)
   expect saved
@@ -47,15 +47,15 @@ test "the saved form has the progress, the failure and the calibration" {
 
 test "a restart keeps an earlier calibration's due date, until a calibration passes it" {
   var watchlist = watching(["scale"], march(20))
-  watchlist.record_calibration("scale", march(1))
+  watchlist.record_calibration("scale", march(1), due: march(20))
   watchlist.watch("scale", march(30))
-  watchlist.record_calibration("scale", march(2))
+  watchlist.record_calibration("scale", march(2), due: march(30))
   saved = json.encode(watchlist)
   expect saved.contains(`"settled_due":"2027-03-30","settled_earlier":["2027-03-20"]`)
 
   var loaded = json.decode<Watchlist>(saved)
   expect loaded.watch("scale", march(20)) fails :already_calibrated(..)
-  loaded.record_calibration("scale", march(20))
+  loaded.record_calibration("scale", march(20), due: march(30))
   expect not json.encode(loaded).contains("settled_earlier")
 }
 
