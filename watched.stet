@@ -94,13 +94,18 @@ fn Instrument.record_outcome(edit self, action: Action, today: Date, outcome: Ou
   }
 }
 
-pub type WatchError = unknown_instrument(Text) | already_calibrated(id: Text, on: Date)
+pub type WatchError =
+  | unknown_instrument(Text)
+  | already_calibrated(id: Text, on: Date)
+  | wrong_due_date(id: Text, current: Date)
 
 WatchError is Shown {
   fn text(self) -> Text {
     match self {
       :unknown_instrument(id) => "{id} isn't on the watchlist"
       :already_calibrated(id, on) => "{id} was already calibrated on {on}"
+      :wrong_due_date(id, current) =>
+        "{id} is due on {current}, but the calibration isn't for that date"
     }
   }
 }
@@ -196,11 +201,20 @@ pub fn Watchlist.watch(edit self, id: Str, due: Date) fails WatchError {
 }
 
 // Stops the instrument's ladder, until `watch` gives it its next due date. It refuses a calibration
-// that's no newer than the last, or replaying last year's would stop this year's ladder.
+// that's no newer than the last, or replaying last year's would stop this year's ladder. `due`
+// is the due date that the calibration is for, which has to be the instrument's current one.
 pub fn Watchlist.record_calibration(edit self, id: Str, on: Date, due: Date) fails WatchError {
-  claim succeeds
-    == ((old self).get(id) is some(was)
-      and not (was.last_calibration is some(last) and on <= last.on))
+  claim match (old self).get(id) {
+    none => fails :unknown_instrument(named) and named == id
+    some(was) => if was.last_calibration is some(last) and on <= last.on {
+      fails :already_calibrated(named, day) and named == id and day == last.on
+    } else if due != was.due {
+      fails :wrong_due_date(named, current) and named == id and current == was.due
+    } else {
+      succeeds
+    }
+  }
+
   claim if fails { identical(self, old self) }
   claim if succeeds { @get(id) is some(now) and now.is_calibrated() }
   claim if succeeds {
@@ -215,7 +229,7 @@ pub fn Watchlist.record_calibration(edit self, id: Str, on: Date, due: Date) fai
   claim if succeeds and (old self).get(id) is some(was) and @get(id) is some(now) {
     every date: Date {
       is_settled(now.last_calibration, date)
-        == (date == was.due or date <= on or is_settled(was.last_calibration, date))
+        == (date == due or date <= on or is_settled(was.last_calibration, date))
     }
   }
 
@@ -233,15 +247,19 @@ pub fn Watchlist.record_calibration(edit self, id: Str, on: Date, due: Date) fai
 
   edit entry = @entries.get(id) else fail :unknown_instrument(id)
   edit instrument = entry.instrument
-  var settled_earlier = List<Date>()
-  if instrument.last_calibration is some(last) {
-    if on <= last.on { fail :already_calibrated(id, last.on) }
-    settled_earlier = (last.settled_earlier + [last.settled_due]).filter(
-      date => on < date and date != instrument.due
-    )
+  if instrument.last_calibration is some(last) and on <= last.on {
+    fail :already_calibrated(id, last.on)
   }
 
-  instrument.last_calibration = Calibration { on, settled_due: instrument.due, settled_earlier }
+  if due != instrument.due { fail :wrong_due_date(id, instrument.due) }
+
+  var settled_earlier = List<Date>()
+  if instrument.last_calibration is some(last) {
+    settled_earlier =
+      (last.settled_earlier + [last.settled_due]).filter(date => on < date and date != due)
+  }
+
+  instrument.last_calibration = Calibration { on, settled_due: due, settled_earlier }
   instrument.failure = none
 }
 

@@ -57,7 +57,7 @@ test "replaying an old calibration doesn't settle the next due date" {
 }
 
 type Day = Int where 1 <= it <= 8
-type Change = watch(Day) | calibrate(Day) | restart
+type Change = watch(Day) | calibrate(Day) | calibrate_for(Day, due: Day) | restart
 
 test "a due date is refused exactly when some calibration has dealt with it" (
   changes: List<Change>,
@@ -81,6 +81,15 @@ test "a due date is refused exactly when some calibration has dealt with it" (
           march(day),
           due: march(due),
         ) fails :already_calibrated(..)
+      }
+      :calibrate_for(day, named) => if named != due and calibrations.all(((on, _)) => on < day) {
+        saved = json.encode(watchlist)
+        expect watchlist.record_calibration(
+          "scale",
+          march(day),
+          due: march(named),
+        ) fails :wrong_due_date("scale", march(due))
+        expect json.encode(watchlist) == saved
       }
       :restart => watchlist = json.decode<Watchlist>(json.encode(watchlist))
     }
@@ -142,3 +151,6 @@ expect "{WatchError.unknown_instrument("oven")}" == "oven isn't on the watchlist
 
 expect "{WatchError.already_calibrated("oven", march(9))}"
   == "oven was already calibrated on 2027-03-09"
+
+expect "{WatchError.wrong_due_date("oven", march(9))}"
+  == "oven is due on 2027-03-09, but the calibration isn't for that date"

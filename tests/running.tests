@@ -1,4 +1,4 @@
-import recall { Action, Attempt, Calendar, Failure, Job, Ladder, StepFailed, Watchlist }
+import recall { Action, Attempt, Calendar, Failure, Job, Ladder, NextStep, StepFailed, Watchlist }
 import runs
 import tasks
 
@@ -151,14 +151,11 @@ test "the same due date keeps its progress, and a new one needs a new notice" {
   })
 }
 
-// NOTES.md has this as an open question, and README.md gives the order that works.
-test "a past calibration settles the coming due date, unless it's recorded first" {
+// This is the order that README.md gives.
+test "an instrument can be entered with a past calibration" {
   runs.keeping(() => {
     last_year = date("2026-03-01")
-    var watchlist = watching(["scale"], march(1))
-    watchlist.record_calibration("scale", last_year, due: march(1))
-
-    watchlist.watch("oven", last_year)
+    var watchlist = watching(["oven"], last_year)
     watchlist.record_calibration("oven", last_year, due: last_year)
     watchlist.watch("oven", march(1))
     expect run_daily(usual_ladder([0, 1, 1]), edit watchlist, 2, 2) == ["2 oven notify_owner"]
@@ -167,18 +164,39 @@ test "a past calibration settles the coming due date, unless it's recorded first
 
 test "last year's calibration doesn't stop this year's notice" {
   runs.keeping(() => {
+    last_year = date("2026-03-15")
     var watchlist = watching(["bal"], march(15))
-    watchlist.record_calibration("bal", date("2026-03-15"), due: date("2026-03-15")) catch _ {}
+    expect watchlist.record_calibration("bal", last_year, due: last_year) fails :wrong_due_date(
+      "bal",
+      march(15),
+    )
+    expect watchlist.get("bal")?.last_calibration is none
     expect run_daily(usual_ladder([0, 3, 5]), edit watchlist, 16, 16) == ["16 bal notify_owner"]
   })
 }
 
 test "giving the next due date before the calibration doesn't stop next year's notice" {
   runs.keeping(() => {
+    ladder = usual_ladder([0, 3, 5])
+    next_year = date("2028-03-10")
+    notice = NextStep { action: :notify_owner, on: date("2028-03-13") }
     var watchlist = watching(["bal"], march(15))
-    watchlist.watch("bal", date("2028-03-10"))
-    watchlist.record_calibration("bal", march(10), due: march(15)) catch _ {}
-    expect usual_ladder([0, 3, 5]).run_due(edit watchlist, date("2028-03-13")).size == 1
+    watchlist.watch("bal", next_year)
+    expect watchlist.record_calibration("bal", march(10), due: march(15)) fails :wrong_due_date(
+      "bal",
+      next_year,
+    )
+    expect watchlist.get("bal") is some(bal) and ladder.next_step(bal) == notice
+
+    watchlist.watch("bal", march(15))
+    watchlist.record_calibration("bal", march(10), due: march(15))
+    watchlist.watch("bal", next_year)
+    expect watchlist.get("bal") is some(bal) and ladder.next_step(bal) == notice
+    expect watchlist.record_calibration("bal", march(10), due: march(15)) fails :already_calibrated(
+      "bal",
+      march(10),
+    )
+    expect ladder.run_due(edit watchlist, notice.on).size == 1
   })
 }
 
