@@ -200,6 +200,17 @@ test "giving the next due date before the calibration doesn't stop next year's n
   })
 }
 
+test "a stale row with a due date that was extended doesn't chase a calibrated instrument" {
+  runs.keeping(() => {
+    extended = date("2027-04-30")
+    var watchlist = watching(["pip"], march(15))
+    watchlist.watch("pip", extended)
+    watchlist.record_calibration("pip", march(10), due: extended)
+    watchlist.watch("pip", march(15)) catch _ {}
+    expect run_daily(usual_ladder([0, 3, 5]), edit watchlist, 11, 31) == []
+  })
+}
+
 // NOTES.md has this as an open question.
 test "a due date that's changed and changed back needs a new notice too" {
   runs.keeping(() => {
