@@ -56,25 +56,39 @@ test "replaying an old calibration doesn't settle the next due date" {
   expect watchlist.get("scale")?.is_calibrated() == false
 }
 
+// Tries a due date on a copy of the watchlist.
+fn is_refused(take watchlist: Watchlist, due: Date) -> Bool {
+  watchlist.watch("scale", due) catch :already_calibrated(..) { return true }
+  false
+}
+
 type Day = Int where 1 <= it <= 8
 type Change = watch(Day) | calibrate(Day) | calibrate_for(Day, due: Day) | restart
+
+// A calibration, with every due date that the instrument had had by then.
+type Recorded { on: Int, due: Int, had: List<Int> }
+
+fn Recorded.settles(self, day: Int) -> Bool {
+  day <= @on or day == @due or (day < @due and @had.has(day))
+}
 
 test "a due date is refused exactly when some calibration has dealt with it" (
   changes: List<Change>,
 ) {
   var watchlist = scale_due_on(march(8)), due = 8
-  var calibrations = List<(Int, Int)>()  // Each has its day, and the due date at that time.
+  var had: List<Int> = [due], calibrations = List<Recorded>()
   for change in changes {
     match change {
-      :watch(day) => if calibrations.any(((on, settled)) => day <= on or day == settled) {
+      :watch(day) => if calibrations.any(it => it.settles(day)) {
         expect watchlist.watch("scale", march(day)) fails :already_calibrated(..)
       } else {
         watchlist.watch("scale", march(day))
         due = day
+        had.push(day)
       }
-      :calibrate(day) => if calibrations.all(((on, _)) => on < day) {
+      :calibrate(day) => if calibrations.all(it => it.on < day) {
         watchlist.record_calibration("scale", march(day), due: march(due))
-        calibrations.push((day, due))
+        calibrations.push(Recorded { on: day, due, had })
       } else {
         expect watchlist.record_calibration(
           "scale",
@@ -82,7 +96,7 @@ test "a due date is refused exactly when some calibration has dealt with it" (
           due: march(due),
         ) fails :already_calibrated(..)
       }
-      :calibrate_for(day, named) => if named != due and calibrations.all(((on, _)) => on < day) {
+      :calibrate_for(day, named) => if named != due and calibrations.all(it => it.on < day) {
         saved = json.encode(watchlist)
         expect watchlist.record_calibration(
           "scale",
@@ -94,8 +108,10 @@ test "a due date is refused exactly when some calibration has dealt with it" (
       :restart => watchlist = json.decode<Watchlist>(json.encode(watchlist))
     }
 
-    expect watchlist.get("scale")?.is_calibrated()
-      == calibrations.any(((_, settled)) => settled == due)
+    expect watchlist.get("scale")?.is_calibrated() == calibrations.any(it => it.due == due)
+    for day in 1..=8 {
+      expect is_refused(watchlist, march(day)) == calibrations.any(it => it.settles(day))
+    }
   }
 }
 

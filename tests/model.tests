@@ -23,7 +23,13 @@ type Days = List<Day> where it.size <= 30
 const actions: List<Action> = [:notify_owner, :copy_manager, :quarantine]
 
 // Days are numbered from the 1st of March. `waited` counts the working days since the delay began.
-type Modeled { due: Int, settled_due: Int? = none, stage: Int = 0, waited: Int = 0 }
+type Modeled {
+  due: Int,
+  replaced: List<Int> = [],
+  settled: List<Int> = [],
+  stage: Int = 0,
+  waited: Int = 0,
+}
 
 shared type FlakyLab { failing: List<Stage> = [] }
 
@@ -51,7 +57,7 @@ fn Modeled.run(
   failing: [Stage],
 ) -> List<(Action, Bool)> {
   var tried = List<(Action, Bool)>()
-  while @settled_due != @due and @stage < 3 {
+  while not @settled.has(@due) and @stage < 3 {
     // Today counts as a working day that has been reached, though it hasn't passed yet.
     if @waited + (if is_working { 1 } else { 0 }) <= delays[@stage] { break }
     has_failed = failing.has(@stage)
@@ -69,20 +75,28 @@ fn date_of(day: Int) -> Date { march(1).plus_days(day - 1) else panic("it's in 2
 fn apply(event: Event, today: Int, edit watchlist: Watchlist, edit model: List<Modeled>) {
   match event {
     :calibrate(name) => {
-      watchlist.record_calibration(name.name, march(today), due: date_of(model[Int(name)].due))
-      model[Int(name)].settled_due = model[Int(name)].due
+      edit modeled = model[Int(name)]
+      due = modeled.due
+      watchlist.record_calibration(name.name, march(today), due: date_of(due))
+      modeled.settled += modeled.replaced.filter(earlier => earlier < due) + [due]
     }
     :reschedule(name, lead) => {
       due = today + lead
       date = date_of(due)
       edit modeled = model[Int(name)]
-      if modeled.settled_due == due {
+      if modeled.settled.has(due) {
         expect watchlist.watch(name.name, date) fails :already_calibrated(..)
         return
       }
 
       watchlist.watch(name.name, date)
-      if due != modeled.due { modeled = Modeled { due, settled_due: modeled.settled_due } }
+      if due != modeled.due {
+        modeled = Modeled {
+          due,
+          replaced: modeled.replaced + [modeled.due],
+          settled: modeled.settled,
+        }
+      }
     }
     :skip_run => {}
   }
