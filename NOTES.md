@@ -1,7 +1,6 @@
 # Notes
 
 ## Open questions
-- **Should a calibration also settle a due date that had been replaced?** We say no, since a lab may bring a due date forward. So if March 15 is extended to April 30 and the instrument is calibrated on March 10, a stale row with March 15 starts a ladder, up to quarantine. The alternative is to remember and refuse every earlier due date.
 - **Should a run be refused if `today` is before a step that's been recorded?** We say no. So after one run with the clock in 2072, an instrument whose step ran then waits until 2072, with no warning, unless its due date is changed.
 - **May a step run on a day that the lab is closed?** We say yes, once its first possible day has come. So a missed or failed quarantine can happen on a weekend. The alternative is to wait for the next working day.
 - **Which days are "between" a start and a result?** We count the start and not the result. So Friday + 1 is Monday, Saturday + 0 is Monday, and Saturday + 1 is Tuesday. Counting neither end would also keep rule 1, and would make Friday + 1 Tuesday.
@@ -19,11 +18,12 @@
 5. Nobody is chased early: no step runs until the instrument is overdue and the step's delay has passed.
 6. A step that has succeeded doesn't run again for the same due date.
 7. A calibration never stops the ladder of a later due date than the one that it's for, unless that date is on or before the day of the calibration.
+8. A due date that a calibration has settled is never chased again, unless the instrument is removed.
 
 ## Other rules
 - Instrument ids are compared exactly, so `Scale` isn't `scale`. Recording a calibration for an id that isn't watched fails, and so does removing it.
 - A calibration stops the ladder whether it's early or late. It's refused for an unknown id, then if it's no newer than the instrument's last, and then if it isn't for the current due date.
-- After a calibration, `watch` refuses the due date that it settled, and any date on or before the calibration, even after later calibrations. To undo a calibration that was recorded by mistake, remove the instrument and watch it again.
+- To undo a calibration that was recorded by mistake, remove the instrument and watch it again.
 - A ladder can't have the same action twice, or quarantine without the owner's notice before it. It needn't have either.
 - A failed step is retried on every later run, with no limit and no pause of its own. A calibration ends the retries, and clears the instrument's `failure`.
 - Working days only set a step's first possible day. From then on it runs whenever the ladder is run, even on a weekend.

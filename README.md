@@ -58,13 +58,15 @@ demo/main.stet plays out two weeks, with a closure, a retry and a calibration. T
 | `ladder.next_step(instrument)` | Says which step is next and on what day, without running it. |
 | `watchlist.watch(id, due)` | Adds an instrument, or gives it its next due date. |
 | `watchlist.record_calibration(id, on, due)` | Stops the ladder of that due date. Nothing runs until it's given its next due date. |
-| `watchlist.get(id)`, `ids()`, `remove(id)` | Reads, lists and forgets instruments. Each has its `due`, `done`, `failure` and `last_calibration`. |
+| `watchlist.get(id)`, `ids()`, `remove(id)` | Reads, lists and forgets instruments. Each has its `due`, `done`, `failure`, `last_calibration` and the `replaced_dues` that aren't settled yet. |
 
 Steps run in order. A delay counts from the day that the step before succeeded, and the first counts from the day after the due date. A step that fails holds up that instrument's later steps, and is retried on the next run.
 
 **A calibration names the due date that it's for.** If that isn't the instrument's current due date, it fails with `:wrong_due_date`, which has the current one, and nothing changes. So record a calibration before you give the next due date. If you've given it already, watch the old date again first. To enter an instrument with a past calibration, watch it with the date that was due then, record the calibration, and then watch it with its real due date.
 
 The due date that you name is believed, however long before it the calibration was, and a settled date is never chased. So take it from the calibration's own record, and don't just pass the instrument's `due` back.
+
+**A calibration also settles earlier due dates:** each one that the instrument has had since it was watched, if it's before the one that the calibration is for. `watch` refuses a settled date, and any on or before a calibration, so a stale register row can't bring one back. Nothing else is settled, since a lab may shorten an interval or return to a later date that it withdrew. So a stale row with such a later date, or with a date that the package was never given, does start a ladder. A save from before `replaced_dues` was added opens with no replaced dates known.
 
 **Saving is your job.** If the program crashes or a handler panics before you've saved the watchlist, the steps since the last save run again. So make handlers safe to repeat, with the `Job` as an idempotency key. In a long run, call `run_next` in a loop to save and to record calibrations between steps. Let only one process at a time work on a saved watchlist.
 
@@ -73,7 +75,7 @@ The due date that you name is believed, however long before it the calibration w
 - Adding n working days gives a working day, with exactly n working days from the start up to it. It gives none only if that would be after the year 9999.
 - The quarantine handler is never called until the owner's notice has succeeded, for that instrument and that due date.
 - Recording a calibration marks the instrument as calibrated, no run undoes that, and no handler is called for it until `watch` gives it another due date.
-- `watch` keeps the last calibration. It refuses exactly the due dates that the instrument had when a calibration was recorded, and those on or before a calibration, until the instrument is removed. A calibration is refused exactly if the id is unknown, it's no newer than the last or it isn't for the current due date, with the first of those errors that fits.
+- `watch` keeps the last calibration. It refuses exactly the due dates that a calibration was for, the earlier ones that the instrument had had by then, and those on or before a calibration, until the instrument is removed. A calibration is refused exactly if the id is unknown, it's no newer than the last or it isn't for the current due date, with the first of those errors that fits.
 - A calibration never stops the ladder of a later due date than the one that it's for, unless that date is on or before the day of the calibration.
 - A step becomes done when its handler succeeds, and no run marks one done in any other way. The success is recorded on the day of that run, and the next step's delay counts from it. If the handler fails, the same step is still due.
 - `run_next` calls a handler exactly when a step is due, and never for a step that's done. A step is due once the instrument is overdue, the steps before it are done and the delay that it was added with has passed. The attempt that's returned, and the instrument's `failure`, say how that call ended.
@@ -96,4 +98,4 @@ A saved watchlist is refused as it's read if it has a quarantine with no notice 
 - That a watchlist reads back as it was saved.
 - That each call stays quick with 300,000 instruments.
 
-The tests also compare the ladder with a simple model, over generated months of closures, failures and calibrations, and compare the refused due dates with a plain list of calibrations.
+The tests also compare the ladder with a simple model, over generated months of closures, failures and calibrations, and compare the refused due dates with a plain list of calibrations and due dates.

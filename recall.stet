@@ -306,6 +306,7 @@ spec fn has_same_dates(earlier: Watchlist, later: Watchlist) -> Bool {
   every id: Text {
     later.get(id)?.due == earlier.get(id)?.due
       and later.get(id)?.last_calibration == earlier.get(id)?.last_calibration
+      and later.get(id)?.replaced_dues == earlier.get(id)?.replaced_dues
   }
 }
 

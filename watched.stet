@@ -8,8 +8,8 @@ import time { Date }
 
 import ./steps { Action, Outcome }
 
-// `settled_due` is the due date that the instrument had when this was recorded.
-// `settled_earlier` has any others after `on` that earlier calibrations settled ahead of time.
+// `settled_due` is the due date that this was for. `settled_earlier` has any others after `on` that
+// are settled: earlier ones that had been replaced, and those that earlier calibrations settled.
 pub data Calibration { on: Date, settled_due: Date, settled_earlier: List<Date> = [] }
 
 pub Calibration is Json { omits_defaults = true }
@@ -20,12 +20,14 @@ pub data Success { action: Action, on: Date }
 pub data Failure { action: Action, since: Date, reason: Text }
 
 // Progress is kept by action and not by position, so that changing the ladder can't make one step's
-// success count for another. `done` is in the order that the steps succeeded.
+// success count for another. `done` is in the order that the steps succeeded. `replaced_dues`
+// has the due dates that `watch` has replaced, and that no calibration has settled yet.
 pub type Instrument {
   pub readonly due: Date,
   pub readonly done: List<Success> = [],
   pub readonly failure: Failure? = none,
   pub readonly last_calibration: Calibration? = none,
+  pub readonly replaced_dues: List<Date> = [],
 }
   // These are also tested as JSON is read, which they wouldn't be if they called a method.
   claim every success in @done { @due.is_before(success.on) }
@@ -117,6 +119,9 @@ pub type Watchlist { entries: Map<Text, Entry>, next_arrival: Int }
   // No method, even one that's added later, brings back a due date that a calibration has settled.
   claim every method except [remove] { keeps_settled(old self, self) }
 
+  // Nor does one forget a due date that a calibration may still have to settle.
+  claim every method except [remove] { keeps_due_dates(old self, self) }
+
 // A program saves this between runs. Handlers can't be saved, so it builds its Ladder anew each
 // time.
 pub Watchlist is Json { is_saved = true }
@@ -176,6 +181,13 @@ pub fn Watchlist.watch(edit self, id: Str, due: Date) fails WatchError {
   // The calibration outlives the due date, or a stale one wouldn't be refused afterward.
   claim @get(id)?.last_calibration == (old self).get(id)?.last_calibration
 
+  // The only date that joins those it has had is the one that's given.
+  claim every date: Date {
+    if @get(id) is some(now) and now.has_had(date) {
+      date == due or ((old self).get(id) is some(was) and was.has_had(date))
+    }
+  }
+
   // Progress is kept for the same due date, and is never carried over to another.
   claim if succeeds and @get(id) is some(now) {
     if (old self).get(id) is some(was) and was.due == due {
@@ -196,7 +208,8 @@ pub fn Watchlist.watch(edit self, id: Str, due: Date) fails WatchError {
   }
 
   if instrument.due != due {
-    instrument = Instrument { due, last_calibration: instrument.last_calibration }
+    if not instrument.is_calibrated() { instrument.replaced_dues.push_unique(instrument.due) }
+    instrument = Instrument { ..instrument, due, done: [], failure: none }
   }
 }
 
@@ -225,11 +238,15 @@ pub fn Watchlist.record_calibration(edit self, id: Str, on: Date, due: Date) fai
       and now.failure is none
   }
 
-  // It settles this due date and all up to its own day, and adds no other to those already settled.
+  // It settles its due date, the earlier ones that the instrument has had and all up to its own
+  // day, and adds no other to those already settled.
   claim if succeeds and (old self).get(id) is some(was) and @get(id) is some(now) {
     every date: Date {
       is_settled(now.last_calibration, date)
-        == (date == due or date <= on or is_settled(was.last_calibration, date))
+        == (date == due
+          or (date < due and was.has_had(date))
+          or date <= on
+          or is_settled(was.last_calibration, date))
     }
   }
 
@@ -238,6 +255,12 @@ pub fn Watchlist.record_calibration(edit self, id: Str, on: Date, due: Date) fai
   claim every later: Date {
     if due < later and on < later and is_settled(@get(id)?.last_calibration, later) {
       is_settled((old self).get(id)?.last_calibration, later)
+    }
+  }
+
+  claim every date: Date {
+    if @get(id) is some(now) and now.has_had(date) {
+      (old self).get(id) is some(was) and was.has_had(date)
     }
   }
 
@@ -253,13 +276,14 @@ pub fn Watchlist.record_calibration(edit self, id: Str, on: Date, due: Date) fai
 
   if due != instrument.due { fail :wrong_due_date(id, instrument.due) }
 
-  var settled_earlier = List<Date>()
+  var settled_earlier = instrument.replaced_dues.filter(date => date < due)
   if instrument.last_calibration is some(last) {
-    settled_earlier =
-      (last.settled_earlier + [last.settled_due]).filter(date => on < date and date != due)
+    settled_earlier += last.settled_earlier + [last.settled_due]
   }
 
+  settled_earlier.retain(date => on < date and date != due)
   instrument.last_calibration = Calibration { on, settled_due: due, settled_earlier }
+  instrument.replaced_dues.retain(date => on < date and due < date)
   instrument.failure = none
 }
 
@@ -287,6 +311,7 @@ internal fn Watchlist.record_outcome(
     and @get(id) is some(now)
     and now.due == was.due
     and now.last_calibration == was.last_calibration
+    and now.replaced_dues == was.replaced_dues
     and now.done
       == if outcome is :succeeded { was.done + [Success { action, on: today }] } else { was.done }
 
@@ -321,6 +346,19 @@ spec fn keeps_settled(earlier: Watchlist, later: Watchlist) -> Bool {
     every due: Date {
       if earlier.get(id) is some(was) and is_settled(was.last_calibration, due) {
         later.get(id) is some(now) and is_settled(now.last_calibration, due)
+      }
+    }
+  }
+}
+
+// Whether the instrument is known to have had this due date. One that's settled may be left out.
+spec fn Instrument.has_had(self, due: Date) -> Bool { due == @due or @replaced_dues.has(due) }
+
+spec fn keeps_due_dates(earlier: Watchlist, later: Watchlist) -> Bool {
+  every id: Text {
+    every due: Date {
+      if earlier.get(id) is some(was) and was.has_had(due) {
+        later.get(id) is some(now) and (now.has_had(due) or is_settled(now.last_calibration, due))
       }
     }
   }

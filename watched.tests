@@ -44,6 +44,16 @@ test "an early calibration may bring the due date forward" {
   expect watchlist.get("scale")?.due == march(15)
 }
 
+test "a later due date that was withdrawn can be given again, until a calibration is for a later one" {
+  var watchlist = scale_due_on(march(20))
+  watchlist.watch("scale", march(10))
+  watchlist.record_calibration("scale", march(1), due: march(10))
+  expect not is_refused(watchlist, march(20))
+  watchlist.watch("scale", march(30))
+  watchlist.record_calibration("scale", march(2), due: march(30))
+  expect is_refused(watchlist, march(20))
+}
+
 test "replaying an old calibration doesn't settle the next due date" {
   var watchlist = scale_due_on(march(5))
   watchlist.record_calibration("scale", march(9), due: march(5))

@@ -206,7 +206,7 @@ test "a stale row with a due date that was extended doesn't chase a calibrated i
     var watchlist = watching(["pip"], march(15))
     watchlist.watch("pip", extended)
     watchlist.record_calibration("pip", march(10), due: extended)
-    watchlist.watch("pip", march(15)) catch _ {}
+    expect watchlist.watch("pip", march(15)) fails :already_calibrated("pip", march(10))
     expect run_daily(usual_ladder([0, 3, 5]), edit watchlist, 11, 31) == []
   })
 }

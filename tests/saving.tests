@@ -2,7 +2,7 @@ import json
 import recall { Watchlist }
 import runs
 
-import ../dates { march }
+import ../dates { date, march }
 import ./lab { Lab, WorkingLab, usual_ladder, watching }
 
 with Lab = WorkingLab {}
@@ -38,9 +38,10 @@ test "the saved form has the progress, the failure and the calibration" {
   expect saved
     == `{"instruments":{"scale":{"due":"2027-03-01",`
       + `"done":[{"action":"notify_owner","on":"2027-03-02"}],`
-      + `"failure":{"action":"copy_manager","since":"2027-03-03","reason":"no manager"}},`
+      + `"failure":{"action":"copy_manager","since":"2027-03-03","reason":"no manager"},`
+      + `"replaced_dues":[]},`
       + `"oven":{"due":"2027-03-01","done":[],`
-      + `"last_calibration":{"on":"2027-03-01","settled_due":"2027-03-01"}}}}`
+      + `"last_calibration":{"on":"2027-03-01","settled_due":"2027-03-01"},"replaced_dues":[]}}}`
 
   expect json.encode(json.decode<Watchlist>(saved)) == saved
 }
@@ -57,6 +58,43 @@ test "a restart keeps an earlier calibration's due date, until a calibration pas
   expect loaded.watch("scale", march(20)) fails :already_calibrated(..)
   loaded.record_calibration("scale", march(20), due: march(30))
   expect not json.encode(loaded).contains("settled_earlier")
+}
+
+fn restarted(watchlist: Watchlist) -> Watchlist { json.decode<Watchlist>(json.encode(watchlist)) }
+
+test "a replaced due date is settled, through restarts and a later calibration" {
+  extended = date("2027-04-30")
+  shortened = date("2027-04-12")
+  var watchlist = watching(["pip"], march(15))
+  watchlist.watch("pip", extended)
+  watchlist = restarted(watchlist)
+  watchlist.record_calibration("pip", march(10), due: extended)
+  watchlist = restarted(watchlist)
+  expect watchlist.watch("pip", march(15)) fails :already_calibrated(..)
+  runs.keeping(() => {
+    expect usual_ladder([0, 3, 5]).run_due(edit watchlist, march(16)).is_empty()
+  })
+
+  expect Lab.notify never called
+
+  watchlist.watch("pip", shortened)
+  watchlist.record_calibration("pip", march(12), due: shortened)
+  expect watchlist.watch("pip", each(march(15), shortened, extended)) fails :already_calibrated(..)
+}
+
+test "a save from before replaced due dates were kept still opens, with none known" {
+  var watchlist = json.decode<Watchlist>(
+    `{"instruments":{"a":{"due":"2027-03-15","done":[],`
+      + `"last_calibration":{"on":"2027-03-10","settled_due":"2027-03-15"}},`
+      + `"b":{"due":"2027-03-15","done":[{"action":"notify_owner","on":"2027-03-16"}]}}}`
+  )
+
+  expect watchlist.get(each("a", "b"))?.replaced_dues.size == 0
+  runs.keeping(() => {
+    attempts = usual_ladder([0, 3, 5]).run_due(edit watchlist, march(19))
+    expect attempts.map(it => "{it.job.id} {it.job.action} {it.outcome}")
+      == ["b copy_manager succeeded"]
+  })
 }
 
 fn is_readable(action: Str, on: Str) -> Bool {
