@@ -233,6 +233,15 @@ test "an owner keeps the whole delay, however overdue the instrument or wrong th
   })
 }
 
+test "a run after one with a wrong clock doesn't silently do nothing" {
+  runs.keeping(() => {
+    ladder = usual_ladder([0, 3, 5])
+    var watchlist = watching(["a"], march(15))
+    _ = ladder.run_due(edit watchlist, date("2072-03-16"))
+    expect ladder.run_due(edit watchlist, march(31)) != []
+  })
+}
+
 test "changing the ladder can't make another step count as the notice" {
   runs.keeping(() => {
     var first = Ladder.new(Calendar.new())
