@@ -144,6 +144,9 @@ pub fn Ladder.run_due(self, edit watchlist: Watchlist, today: Date) -> List<Atte
   // The run finishes its work, however many instruments and steps there are.
   claim every id: Text { @is_caught_up(watchlist, id, today) }
 
+  // It doesn't pass in silence over an instrument whose delay counts from a day that hasn't come.
+  claim every id: Text { not is_stalled(watchlist, id, today) }
+
   claim reports_calls(result)
   claim has_every_call(result)
 
@@ -243,6 +246,7 @@ pub fn Ladder.run_next(self, edit watchlist: Watchlist, id: Str, today: Date) ->
     @is_caught_up(watchlist, id, today)
   }
 
+  claim not is_stalled(watchlist, id, today)
   claim watched.is_same_apart_from(id, old watchlist, watchlist)
   claim has_same_dates(old watchlist, watchlist)
 
@@ -292,6 +296,13 @@ spec fn delay_start(instrument: Instrument) -> Int {
   } else {
     instrument.due.day_number() + 1
   }
+}
+
+// The instrument isn't calibrated, and has a step that succeeded after today.
+spec fn is_stalled(watchlist: Watchlist, id: Str, today: Date) -> Bool {
+  watchlist.get(id) is some(instrument)
+    and not instrument.is_calibrated()
+    and any success in instrument.done { today.day_number() < success.on.day_number() }
 }
 
 spec fn is_harmless(job: Job, instrument: Instrument, today: Date) -> Bool {
