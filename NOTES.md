@@ -1,7 +1,6 @@
 # Notes
 
 ## Open questions
-- **Should a run be refused if `today` is before a step that's been recorded?** We say no. So after one run with the clock in 2072, an instrument whose step ran then waits until 2072, with no warning, unless its due date is changed.
 - **May a step run on a day that the lab is closed?** We say yes, once its first possible day has come. So a missed or failed quarantine can happen on a weekend. The alternative is to wait for the next working day.
 - **Which days are "between" a start and a result?** We count the start and not the result. So Friday + 1 is Monday, Saturday + 0 is Monday, and Saturday + 1 is Tuesday. Counting neither end would also keep rule 1, and would make Friday + 1 Tuesday.
 - **What does a delay count from?** We count from the day that the step before it succeeded, and for the first step from the day after the due date. So a late notice doesn't shorten the owner's time to act, but it does put off quarantine.
@@ -19,6 +18,7 @@
 6. A step that has succeeded doesn't run again for the same due date.
 7. A calibration never stops the ladder of a later due date than the one that it's for, unless that date is on or before the day of the calibration.
 8. A due date that a calibration has settled is never chased again, unless the instrument is removed.
+9. A refused call changes nothing and calls no handler.
 
 ## Other rules
 - Instrument ids are compared exactly, so `Scale` isn't `scale`. Recording a calibration for an id that isn't watched fails, and so does removing it.

@@ -68,6 +68,12 @@ The due date that you name is believed, however long before it the calibration w
 
 **A calibration also settles earlier due dates:** each one that the instrument has had since it was watched, if it's before the one that the calibration is for. `watch` refuses a settled date, and any on or before a calibration, so a stale register row can't bring one back. Nothing else is settled, since a lab may shorten an interval or return to a later date that it withdrew. So a stale row with such a later date, or with a date that the package was never given, does start a ladder. A save from before `replaced_dues` was added opens with no replaced dates known.
 
+**A run is refused if the clock has gone back.** If any instrument that isn't calibrated has a step that succeeded after `today`, `run_due` fails with `FutureSuccess`, calls no handler and changes nothing. The error has the first such instrument, and the day of its latest success. `run_next` does the same, but looks only at its own instrument. To recover:
+
+- If this run's date is wrong, mend the clock and run again.
+- If an earlier run's was, start the named instrument's ladder again: `watch` it with 9999-12-31, and then with its real due date. Repeat that until the run is accepted. Removing it and watching it again also works, but forgets its calibrations and settled dates.
+- The wrong run's handlers did run, so withdraw any notice or quarantine that shouldn't have happened. The new ladder's `Job`s are the same as that run's, so clear those from any handler that skips repeats.
+
 **Saving is your job.** If the program crashes or a handler panics before you've saved the watchlist, the steps since the last save run again. So make handlers safe to repeat, with the `Job` as an idempotency key. In a long run, call `run_next` in a loop to save and to record calibrations between steps. Let only one process at a time work on a saved watchlist.
 
 ## What's proved
@@ -80,12 +86,14 @@ The due date that you name is believed, however long before it the calibration w
 - A step becomes done when its handler succeeds, and no run marks one done in any other way. The success is recorded on the day of that run, and the next step's delay counts from it. If the handler fails, the same step is still due.
 - `run_next` calls a handler exactly when a step is due, and never for a step that's done. A step is due once the instrument is overdue, the steps before it are done and the delay that it was added with has passed. The attempt that's returned, and the instrument's `failure`, say how that call ended.
 - `run_due` finishes its work, however many instruments and steps there are. When it returns, any step that's still due was tried in that run and failed, so every run retries a failed step that's due. It runs no step early and tries none twice. It returns one attempt for each call of a handler, with that call's job, whether it succeeded and why it failed.
+- A run is refused exactly when one of its instruments isn't calibrated and has a step that succeeded after `today`. The error has the first of them in the order of `ids`, and the day of its latest success.
+- A refused run calls no handler and changes nothing. Nor does a refused `watch`, `record_calibration` or `remove` change any instrument.
 
 The proofs stop here:
 
 - They follow a step as far as the one line that calls its handler. They assume that a handler returns or fails, and doesn't run a ladder itself.
 - They're about the watchlist that you pass in. A step can run again if you load an older save, change the due date and change it back, or remove the instrument and watch it again.
-- They trust the dates that you give, including `today`.
+- They trust the dates that you give, including `today` and the due date that a calibration names. A clock that's ahead is only noticed by a later run.
 
 ## What's checked at run time
 

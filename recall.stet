@@ -115,9 +115,29 @@ fn Ladder.day_of(self, step: Step, instrument: Instrument) -> Date? {
   @calendar.add_working_days(start, step.delay)
 }
 
+// A run is refused with this if an instrument that isn't calibrated has a step that succeeded after
+// `today`, since either this run's clock is wrong or that one's was. `on` is its latest success.
+pub data FutureSuccess { id: Text, on: Date }
+
+FutureSuccess is Shown {
+  fn text(self) -> Text {
+    "{@id} has a step that succeeded on {@on}, after the day of this run"
+  }
+}
+
+fn check_clock(watchlist: Watchlist, id: Str, today: Date) fails FutureSuccess {
+  if watchlist.get(id) is some(instrument)
+      and instrument.done.last() is some(latest)
+      and today.is_before(latest.on)
+      and not instrument.is_calibrated() {
+    fail FutureSuccess { id, on: latest.on }
+  }
+}
+
 // Runs every step that's due by `today`, and returns the attempts in order. An instrument climbs
 // until it reaches a step that isn't due or that fails, and the next call retries that one.
-pub fn Ladder.run_due(self, edit watchlist: Watchlist, today: Date) -> List<Attempt> uses tasks {
+pub fn Ladder.run_due(self, edit watchlist: Watchlist, today: Date) -> List<Attempt>
+    fails FutureSuccess uses tasks {
   claim before call_handler(job, _) {
     (old watchlist).get(job.id) is some(instrument)
       and not instrument.is_calibrated()
@@ -142,16 +162,38 @@ pub fn Ladder.run_due(self, edit watchlist: Watchlist, today: Date) -> List<Atte
   claim adds_only_today(old watchlist, watchlist, today)
 
   // The run finishes its work, however many instruments and steps there are.
-  claim every id: Text { @is_caught_up(watchlist, id, today) }
+  claim if succeeds {
+    every id: Text { @is_caught_up(watchlist, id, today) }
+  }
 
   // It doesn't pass in silence over an instrument whose delay counts from a day that hasn't come.
-  claim every id: Text { not is_stalled(watchlist, id, today) }
+  claim if succeeds {
+    every id: Text { not is_stalled(watchlist, id, today) }
+  }
 
-  claim reports_calls(result)
-  claim has_every_call(result)
+  // It's refused only for such an instrument, names the first, and then does nothing at all.
+  claim if fails problem {
+    spec order = (old watchlist).ids()
+    explains_stall(problem, old watchlist, today) and any at, id in order {
+      id == problem.id and order[..at].all(earlier => not is_stalled(old watchlist, earlier, today))
+    }
+  }
+
+  claim if fails {
+    call_handler never called and identical(watchlist, old watchlist)
+  }
+
+  claim if succeeds { reports_calls(result) }
+  claim if succeeds { has_every_call(result) }
+
+  ids = watchlist.ids()
+  for at, id in ids {
+    invariant ids[..at].all(earlier => not is_stalled(watchlist, earlier, today))
+
+    check_clock(watchlist, id, today)
+  }
 
   var attempts = List<Attempt>()
-  ids = watchlist.ids()
   for at, id in ids {
     invariant reports_calls(attempts) and has_every_call(attempts)
     invariant every call_handler(job, _) failed _ { ids[..at].has(job.id) }
@@ -185,7 +227,7 @@ pub fn Ladder.run_due(self, edit watchlist: Watchlist, today: Date) -> List<Atte
 // in place of `run_due` to save the watchlist, or to record calibrations, between one step and the
 // next.
 pub fn Ladder.run_next(self, edit watchlist: Watchlist, id: Str, today: Date) -> Attempt?
-    uses tasks {
+    fails FutureSuccess uses tasks {
   spec was = (old watchlist).get(id)
 
   // A handler is called exactly when a step is due, and it's called for that step.
@@ -219,13 +261,19 @@ pub fn Ladder.run_next(self, edit watchlist: Watchlist, id: Str, today: Date) ->
   }
 
   // The attempt that's returned, and the instrument's `failure`, say what really happened.
-  claim if call_handler never called { result is none and identical(watchlist, old watchlist) }
+  claim if call_handler never called {
+    (fails or result is none) and identical(watchlist, old watchlist)
+  }
+
   claim every call_handler(job, _) returned _ {
-    result == Attempt { job, outcome: :succeeded } and watchlist.get(id)?.failure is none
+    succeeds
+      and result == Attempt { job, outcome: :succeeded }
+      and watchlist.get(id)?.failure is none
   }
 
   claim every call_handler(job, _) failed problem {
-    result == Attempt { job, outcome: :failed(problem.reason) }
+    succeeds
+      and result == Attempt { job, outcome: :failed(problem.reason) }
       and watchlist.get(id)?.failure is some(failure)
       and failure.action == job.action
       and failure.reason == problem.reason
@@ -238,7 +286,7 @@ pub fn Ladder.run_next(self, edit watchlist: Watchlist, id: Str, today: Date) ->
   }
 
   // Unless a step succeeded, there's no more to do for this instrument in this run.
-  claim if result is some(attempt) and attempt.outcome is :succeeded {
+  claim if succeeds and result is some(attempt) and attempt.outcome is :succeeded {
     was is some(instrument)
       and @next_step(instrument)?.action == attempt.job.action
       and has_done(watchlist, id, attempt.job.action)
@@ -246,10 +294,18 @@ pub fn Ladder.run_next(self, edit watchlist: Watchlist, id: Str, today: Date) ->
     @is_caught_up(watchlist, id, today)
   }
 
-  claim not is_stalled(watchlist, id, today)
+  // It's refused exactly if its own instrument is stalled, and it never leaves one that wasn't so.
+  claim fails == is_stalled(old watchlist, id, today)
+  claim if fails problem {
+    problem.id == id and explains_stall(problem, old watchlist, today) and call_handler never called
+  }
+
+  claim if succeeds { not is_stalled(watchlist, id, today) }
+
   claim watched.is_same_apart_from(id, old watchlist, watchlist)
   claim has_same_dates(old watchlist, watchlist)
 
+  check_clock(watchlist, id, today)
   instrument = try watchlist.get(id)
   step = try @first_undone(instrument)
   if today.is_before(try @day_of(step, instrument)) { return none }
@@ -303,6 +359,14 @@ spec fn is_stalled(watchlist: Watchlist, id: Str, today: Date) -> Bool {
   watchlist.get(id) is some(instrument)
     and not instrument.is_calibrated()
     and any success in instrument.done { today.day_number() < success.on.day_number() }
+}
+
+// The error names a stalled instrument, and the day of its latest success.
+spec fn explains_stall(problem: FutureSuccess, watchlist: Watchlist, today: Date) -> Bool {
+  is_stalled(watchlist, problem.id, today)
+    and watchlist.get(problem.id) is some(instrument)
+    and instrument.done.any(success => success.on == problem.on)
+    and instrument.done.all(success => success.on <= problem.on)
 }
 
 spec fn is_harmless(job: Job, instrument: Instrument, today: Date) -> Bool {

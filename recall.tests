@@ -61,3 +61,6 @@ expect "{LadderError.repeated_step(:quarantine)}" == "the ladder already has the
 
 expect "{LadderError.quarantine_before_notice}"
   == "the owner's notice has to come before quarantine"
+
+expect "{FutureSuccess { id: "oven", on: march(9) }}"
+  == "oven has a step that succeeded on 2027-03-09, after the day of this run"

@@ -1,4 +1,7 @@
-import recall { Action, Attempt, Calendar, Failure, Job, Ladder, NextStep, StepFailed, Watchlist }
+import json
+import recall {
+  Action, Attempt, Calendar, Failure, FutureSuccess, Job, Ladder, NextStep, StepFailed, Watchlist,
+}
 import runs
 import tasks
 
@@ -229,16 +232,77 @@ test "an owner keeps the whole delay, however overdue the instrument or wrong th
     ladder = usual_ladder([1, 2, 2])
     var watchlist = watching(["scale"], date("2020-01-01"))
     expect run_daily(ladder, edit watchlist, 13, 13) == ["13 scale notify_owner"]
-    expect run_daily(ladder, edit watchlist, 1, 17) == ["17 scale copy_manager"]
+    expect ladder.run_due(edit watchlist, march(each(1..=12))) fails FutureSuccess {
+      id: "scale",
+      on: march(13),
+    }
+
+    expect run_daily(ladder, edit watchlist, 13, 17) == ["17 scale copy_manager"]
   })
 }
 
-test "a run after one with a wrong clock doesn't silently do nothing" {
+test "runs are refused after one with a wrong clock, until its instruments are dealt with" {
   runs.keeping(() => {
     ladder = usual_ladder([0, 3, 5])
+    wrong_day = date("2072-03-16")
+    september = date("2027-09-15")
     var watchlist = watching(["a"], march(15))
+    watchlist.watch("b", september)
+    expect ladder.run_due(edit watchlist, wrong_day).size == 2
+    watchlist.watch("c", march(15))
+
+    a_stalled = FutureSuccess { id: "a", on: wrong_day }
+    b_stalled = FutureSuccess { id: "b", on: wrong_day }
+    expect ladder.run_due(edit watchlist, march(17)) fails a_stalled
+    expect ladder.run_next(edit watchlist, "b", march(17)) fails b_stalled
+    expect Lab.notify.calls.map(call => call.args.id) == ["a", "b"]
+    expect ladder.run_next(edit watchlist, "c", march(17))?.job.action == Action.notify_owner
+
+    watchlist.record_calibration("a", march(17), due: march(15))
+    expect ladder.run_due(edit watchlist, march(17)) fails b_stalled
+    watchlist.remove("b")
+    watchlist.watch("b", september)
+    expect ladder.run_due(edit watchlist, march(17)).is_empty()
+    expect ladder.run_due(edit watchlist, march(16)) fails FutureSuccess { id: "c", on: march(17) }
+    expect run_daily(ladder, edit watchlist, 22, 22) == ["22 c copy_manager"]
+  })
+}
+
+test "a refused run does nothing for an instrument that comes before the one that it names" {
+  runs.keeping(() => {
+    ladder = usual_ladder([0, 1, 1])
+    var watchlist = watching(["scrapped", "scale", "oven", "gauge"], march(1))
+    for id in ["gauge", "oven"] {
+      for day in [10, 20, 30] { _ = ladder.run_next(edit watchlist, id, march(day)) }
+    }
+
+    // Its place in the map goes to the gauge, which is still last in the watchlist's order.
+    watchlist.remove("scrapped")
+    saved = json.encode(watchlist)
+    expect ladder.run_due(edit watchlist, march(15)) fails FutureSuccess {
+      id: "oven",
+      on: march(30),
+    }
+
+    expect json.encode(watchlist) == saved
+  })
+
+  expect Lab.notify(id: "scale") never called
+}
+
+// This is the way to recover that README.md gives.
+test "a stalled ladder can be started again without forgetting a calibration" {
+  runs.keeping(() => {
+    ladder = usual_ladder([0, 3, 5])
+    var watchlist = watching(["scale"], march(5))
+    watchlist.record_calibration("scale", march(1), due: march(5))
+    watchlist.watch("scale", march(15))
     _ = ladder.run_due(edit watchlist, date("2072-03-16"))
-    expect ladder.run_due(edit watchlist, march(31)) != []
+
+    watchlist.watch("scale", date("9999-12-31"))
+    watchlist.watch("scale", march(15))
+    expect run_daily(ladder, edit watchlist, 17, 17) == ["17 scale notify_owner"]
+    expect watchlist.watch("scale", march(5)) fails :already_calibrated(..)
   })
 }
 
