@@ -1,0 +1,49 @@
+#!/bin/sh
+# Builds the daily job exactly as README.md prints it, and runs it on saves that were edited by hand.
+# It reads the real clock, so the dates that it has to act on are in the past.
+set -eu
+
+folder=$PWD/tmp/readme_job
+rm -rf "$folder"
+mkdir -p "$folder"
+sed -n '/^```stet$/,/^```$/p' README.md | sed -e '/^```/d' -e 's|lab/recall|recall|' >"$folder/main.stet"
+stet build "$folder/main.stet" --dev -o "$folder/job"
+cd "$folder"
+
+fail() {
+  echo "$1" >&2
+  cat output >&2
+  exit 1
+}
+
+# Runs the job on a save with one name misspelled, by leaving off its last letter unless $3 is given.
+expect_refused() {
+  typo=${3:-${2%?}}
+  rm -rf letters
+  echo "$1" | sed "s/\"$2\"/\"$typo\"/" >edited.json
+  cp edited.json watchlist.json
+  if ./job >output 2>&1; then fail "the job accepted $typo"; fi
+  grep -qw "$typo" output || fail "the error doesn't name $typo"
+  [ -z "$(ls letters)" ] || fail "the job wrote a letter in spite of $typo"
+  cmp -s edited.json watchlist.json || fail "the job changed the save that has $typo"
+}
+
+save='{"instruments":{
+  "a":{"due":"2020-03-16","done":[],"replaced_dues":["2020-05-01"],
+    "last_calibration":{"on":"2020-03-10","settled_due":"2020-03-16","settled_earlier":["2020-03-13"]}},
+  "b":{"due":"2020-03-16","done":[{"action":"notify_owner","on":"2020-03-17"}],
+    "failure":{"action":"copy_manager","since":"2020-03-20","reason":"no mail"}}}}'
+
+echo "$save" >watchlist.json
+./job >output 2>&1 || fail "the job refused a good save"
+[ "$(cat output)" = "b copy_manager succeeded" ] || fail "the job should only copy b's manager"
+[ "$(ls letters)" = b-copy_manager.txt ] || fail "the job should only write to b's manager"
+./job >output 2>&1 || fail "the job refused its own save"
+
+for name in last_calibration instruments due done replaced_dues on settled_due settled_earlier \
+  action failure since reason; do
+  expect_refused "$save" $name
+done
+
+old_save='{"instruments":{"a":{"due":"2027-03-15","done":[],"last_calibration":{"on":"2027-03-10","settled_due":"2027-03-15"}},"b":{"due":"2027-03-15","done":[{"action":"notify_owner","on":"2027-03-16"}]}}}'
+expect_refused "$old_save" last_calibration last_calibraton
