@@ -21,7 +21,7 @@ fn write_letter(job: Job) {
   }
 }
 
-fn main() {
+fn main() -> u8 {
   io.make_folders("letters")
   saved = io.read_text("watchlist.json") catch io.Error { reason: :missing, .. } {
     var first = Watchlist.new()
@@ -29,7 +29,12 @@ fn main() {
     json.encode(first)
   }
 
-  var watchlist = json.decode<Watchlist>(saved)
+  // Unlike `json.decode`, this refuses a name that it doesn't know, such as a misspelled one.
+  var watchlist = json.decode_saved<Watchlist>(saved) catch e {
+    Log.line("can't read watchlist.json: {e.path} {e.reason}")
+    return 1
+  }
+
   today = time.date(Clock.now())  // This is the date in UTC. Use your lab's.
 
   // A ladder keeps its handlers, so it's made and used inside `runs.keeping`.
@@ -43,6 +48,7 @@ fn main() {
 
   io.save("watchlist.json", json.encode(watchlist))
   for attempt in attempts { Console.print("{attempt.job.id} {attempt.job.action} {attempt.outcome}") }
+  0
 }
 ```
 
@@ -74,7 +80,7 @@ The due date that you name is believed, however long before it the calibration w
 - If an earlier run's was, start the named instrument's ladder again: `watch` it with 9999-12-31, and then with its real due date. Repeat that until the run is accepted. Removing it and watching it again also works, but forgets its calibrations and settled dates.
 - The wrong run's handlers did run, so withdraw any notice or quarantine that shouldn't have happened. The new ladder's `Job`s are the same as that run's, so clear those from any handler that skips repeats.
 
-**Saving is your job.** If the program crashes or a handler panics before you've saved the watchlist, the steps since the last save run again. So make handlers safe to repeat, with the `Job` as an idempotency key. In a long run, call `run_next` in a loop to save and to record calibrations between steps. Let only one process at a time work on a saved watchlist.
+**Saving is your job.** Read a save with `json.decode_saved`, since `json.decode` skips a misspelled name, and so can lose a calibration. If the program crashes or a handler panics before you've saved the watchlist, the steps since the last save run again. So make handlers safe to repeat, with the `Job` as an idempotency key. In a long run, call `run_next` in a loop to save and to record calibrations between steps. Let only one process at a time work on a saved watchlist.
 
 ## What's proved
 
@@ -103,7 +109,8 @@ A saved watchlist is refused as it's read if it has a quarantine with no notice 
 
 - That each step calls the handler that it was added with, and that the handler's failure is passed on.
 - The order of `ids`, and of the attempts that `run_due` returns.
-- That a watchlist reads back as it was saved.
+- That a watchlist reads back as it was saved, and that an older save still opens.
+- That the job above refuses a save with a name that it doesn't know, runs no step and leaves the file as it is.
 - That each call stays quick with 300,000 instruments.
 
 The tests also compare the ladder with a simple model, over generated months of closures, failures and calibrations, and compare the refused due dates with a plain list of calibrations and due dates.

@@ -115,7 +115,7 @@ test "a due date is refused exactly when some calibration has dealt with it" (
         ) fails :wrong_due_date("scale", march(due))
         expect json.encode(watchlist) == saved
       }
-      :restart => watchlist = json.decode<Watchlist>(json.encode(watchlist))
+      :restart => watchlist = json.decode_saved<Watchlist>(json.encode(watchlist))
     }
 
     expect watchlist.get("scale")?.is_calibrated() == calibrations.any(it => it.due == due)
@@ -157,7 +157,7 @@ test "instruments stay in the order that they were watched, through removals and
         watchlist.remove(name.name)
         _ = order.remove(at)
       }
-      :restart => watchlist = json.decode<Watchlist>(json.encode(watchlist))
+      :restart => watchlist = json.decode_saved<Watchlist>(json.encode(watchlist))
     }
 
     expect watchlist.ids() == order

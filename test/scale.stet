@@ -52,7 +52,7 @@ fn main() {
       id => watchlist.record_calibration(id, march(4), due: march(1)),
     )
     time_each("a new due date", ids, id => watchlist.watch(id, march(30)))
-    time_once("a restart", () => watchlist = json.decode<Watchlist>(json.encode(watchlist)))
+    time_once("a restart", () => watchlist = json.decode_saved<Watchlist>(json.encode(watchlist)))
     time_each("remove and watch again", ids, id => {
       watchlist.remove(id)
       watchlist.watch(id, march(1))

@@ -132,7 +132,8 @@ fn compare_with_model(delays: [Size; 3], days: [Day]) {
     expect attempts.map(it => (it.job.id, it.job.action, it.outcome == :succeeded)) == expected
 
     // Whatever state a run leaves can be saved, and reads back the same.
-    expect json.decode<Watchlist>(json.encode(watchlist)).get("scale") == watchlist.get("scale")
+    expect json.decode_saved<Watchlist>(json.encode(watchlist)).get("scale")
+      == watchlist.get("scale")
   }
 }
 

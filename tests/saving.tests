@@ -9,7 +9,7 @@ with Lab = WorkingLab {}
 
 // Runs the ladder as a daily job would, keeping nothing in memory from one day to the next.
 fn run_from(saved: Str, day: Int) -> Text {
-  var watchlist = json.decode<Watchlist>(saved)
+  var watchlist = json.decode_saved<Watchlist>(saved)
   runs.keeping(() => {
     _ = usual_ladder([0, 1, 1]).run_due(edit watchlist, march(day))
   })
@@ -43,7 +43,7 @@ test "the saved form has the progress, the failure and the calibration" {
       + `"oven":{"due":"2027-03-01","done":[],`
       + `"last_calibration":{"on":"2027-03-01","settled_due":"2027-03-01"},"replaced_dues":[]}}}`
 
-  expect json.encode(json.decode<Watchlist>(saved)) == saved
+  expect json.encode(json.decode_saved<Watchlist>(saved)) == saved
 }
 
 test "a restart keeps an earlier calibration's due date, until a calibration passes it" {
@@ -54,13 +54,15 @@ test "a restart keeps an earlier calibration's due date, until a calibration pas
   saved = json.encode(watchlist)
   expect saved.contains(`"settled_due":"2027-03-30","settled_earlier":["2027-03-20"]`)
 
-  var loaded = json.decode<Watchlist>(saved)
+  var loaded = json.decode_saved<Watchlist>(saved)
   expect loaded.watch("scale", march(20)) fails :already_calibrated(..)
   loaded.record_calibration("scale", march(20), due: march(30))
   expect not json.encode(loaded).contains("settled_earlier")
 }
 
-fn restarted(watchlist: Watchlist) -> Watchlist { json.decode<Watchlist>(json.encode(watchlist)) }
+fn restarted(watchlist: Watchlist) -> Watchlist {
+  json.decode_saved<Watchlist>(json.encode(watchlist))
+}
 
 test "a replaced due date is settled, through restarts and a later calibration" {
   extended = date("2027-04-30")
@@ -83,7 +85,7 @@ test "a replaced due date is settled, through restarts and a later calibration" 
 }
 
 test "a save from before replaced due dates were kept still opens, with none known" {
-  var watchlist = json.decode<Watchlist>(
+  var watchlist = json.decode_saved<Watchlist>(
     `{"instruments":{"a":{"due":"2027-03-15","done":[],`
       + `"last_calibration":{"on":"2027-03-10","settled_due":"2027-03-15"}},`
       + `"b":{"due":"2027-03-15","done":[{"action":"notify_owner","on":"2027-03-16"}]}}}`
