@@ -214,7 +214,6 @@ test "a stale row with a due date that was extended doesn't chase a calibrated i
   })
 }
 
-// NOTES.md has this as an open question.
 test "a due date that's changed and changed back needs a new notice too" {
   runs.keeping(() => {
     ladder = usual_ladder([0, 1, 1])
