@@ -93,7 +93,7 @@ The due date that you name is believed, however long before it the calibration w
 - `run_next` calls a handler exactly when a step is due, and never for a step that's done. A step is due once the instrument is overdue, the steps before it are done and the delay that it was added with has passed. The attempt that's returned, and the instrument's `failure`, say how that call ended.
 - `run_due` finishes its work, however many instruments and steps there are. When it returns, any step that's still due was tried in that run and failed, so every run retries a failed step that's due. It runs no step early and tries none twice. It returns one attempt for each call of a handler, with that call's job, whether it succeeded and why it failed.
 - A run is refused exactly when one of its instruments isn't calibrated and has a step that succeeded after `today`. The error has the first of them in the order of `ids`, and the day of its latest success.
-- A refused run calls no handler and changes nothing. Nor does a refused `watch`, `record_calibration` or `remove` change any instrument.
+- A refused run calls no handler. It leaves the watchlist as it was, and so does a refused `watch`, `record_calibration` or `remove`.
 
 The proofs stop here:
 

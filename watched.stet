@@ -290,6 +290,7 @@ pub fn Watchlist.record_calibration(edit self, id: Str, on: Date, due: Date) fai
 // Forgets all about an instrument, such as one that's been scrapped.
 pub fn Watchlist.remove(edit self, id: Str) fails WatchError {
   claim fails == ((old self).get(id) is none)
+  claim if fails { identical(self, old self) }
   claim @get(id) is none
   claim is_same_apart_from(id, old self, self)
 
