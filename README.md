@@ -63,7 +63,7 @@ demo/main.stet plays out two weeks, with a closure, a retry and a calibration. T
 | `ladder.run_next(edit watchlist, id, today)` | Runs at most one step, for one instrument. |
 | `ladder.next_step(instrument)` | Says which step is next and on what day, without running it. |
 | `watchlist.watch(id, due)` | Adds an instrument, or gives it its next due date. |
-| `watchlist.record_calibration(id, on, due)` | Stops the ladder of that due date. Nothing runs until it's given its next due date. |
+| `watchlist.record_calibration(id, on, due)` | Settles that due date, which stops the instrument's ladder until it's given its next one. |
 | `watchlist.get(id)`, `ids()`, `remove(id)` | Reads, lists and forgets instruments. Each has its `due`, `done`, `failure`, `last_calibration` and the `replaced_dues` that aren't settled yet. |
 
 Steps run in order. A delay counts from the day that the step before succeeded, and the first counts from the day after the due date. A step that fails holds up that instrument's later steps, and is retried on the next run.
@@ -72,7 +72,7 @@ Steps run in order. A delay counts from the day that the step before succeeded, 
 
 The due date that you name is believed, however long before it the calibration was, and a settled date is never chased. So take it from the calibration's own record, and don't just pass the instrument's `due` back.
 
-**A calibration also settles earlier due dates:** each one that the instrument has had since it was watched, if it's before the one that the calibration is for. `watch` refuses a settled date, and any on or before a calibration, so a stale register row can't bring one back. Nothing else is settled, since a lab may shorten an interval or return to a later date that it withdrew. So a stale row with such a later date, or with a date that the package was never given, does start a ladder. A save from before `replaced_dues` was added opens with no replaced dates known.
+**A calibration also settles earlier due dates:** each one that the instrument has had since it was watched, if it's before the one that the calibration is for. `watch` refuses a settled date, and any on or before a calibration, so a stale register row can't bring one back. Nothing else is settled, since a lab may shorten an interval or return to a later date that it withdrew. So a stale row with such a later date, or with a date that the package was never given, does start a ladder. A save that has no `replaced_dues` opens with no replaced dates known.
 
 **A run is refused if the clock has gone back.** If any instrument that isn't calibrated has a step that succeeded after `today`, `run_due` fails with `FutureSuccess`, calls no handler and changes nothing. The error has the first such instrument, and the day of its latest success. `run_next` does the same, but looks only at its own instrument. To recover:
 
