@@ -1,7 +1,7 @@
 # Notes
 
 ## Open questions
-None.
+- Should a release by hand be refused if it's dated before the quarantine? The ticket only asks whether the instrument is overdue on the day that's given, so today it's accepted. An instrument that was due on 03-15 and quarantined on 03-26 can be released "on 03-10" with no calibration or extension, and its finished ladder won't quarantine it again.
 
 ## Rules that must always hold
 1. Adding n working days to a date gives a working day, with exactly n working days between the start and the result. The start is counted and the result isn't, so Friday + 1 and Saturday + 0 are Monday, and Saturday + 1 is Tuesday.
@@ -13,6 +13,11 @@ None.
 7. A calibration never stops the ladder of a later due date than the one that it's for, unless that date is on or before the day of the calibration.
 8. A due date that a calibration has settled is never chased again, unless the instrument is removed. It can't be reused, however many calibrations later, so the lab has to choose another day.
 9. A refused call changes nothing and calls no handler.
+10. The release handler is only ever called for an instrument that's ready. That's one in quarantine, with a calibration recorded since its quarantine step last succeeded, whose latest calibration is dated that day or earlier, and that isn't overdue.
+11. An instrument is never released on a day when it's overdue, even by hand. It's overdue when the day is after its due date, and no calibration has settled that date.
+12. A quarantine begins when the quarantine step succeeds, and ends only by a successful release, a release by hand or removal.
+13. Once released, an instrument isn't released again until its quarantine step succeeds again, even after a restart.
+14. Every run calls the release handler once for each of its instruments that's ready. A release isn't a step, so rules 3 to 6 don't apply to it.
 
 ## Other rules
 - Instrument ids are compared exactly, so `Scale` isn't `scale`. Recording a calibration for an id that isn't watched fails, and so does removing it.
@@ -23,5 +28,8 @@ None.
 - Working days only set a step's first possible day. From then on it runs whenever the ladder is run, even on a weekend or a closure, and so may a quarantine.
 - A new ladder starts from the first step, so the owner gets a new notice before any quarantine. If the due date was changed and changed back, its steps have the same `Job`s as before.
 - If the ladder is changed, an instrument goes on from the first step that it hasn't done, even one that was added before steps that it has. That step's delay counts from the instrument's latest success. If a failing step is dropped, its `failure` stays until the next attempt, calibration or due date.
+- A ladder with a release handler releases whatever is ready, even if it has no quarantine step, or no steps at all.
+- A failed release is kept apart from a step's `failure`, so a calibration or a new due date doesn't clear it.
+- An instrument that's released by hand is quarantined again if it becomes overdue and a new ladder reaches that step. That quarantine has a new first day.
 - `ids` and `run_due` take the instruments in the order that they were watched, even after a restart. One that's removed and watched again goes last.
-- A saved watchlist can't be read if it has a quarantine with no notice before it, the same step done twice, steps whose days go backward, or a step that succeeded on or before the due date.
+- A saved watchlist can't be read if it has a quarantine with no notice before it, the same step done twice, steps whose days go backward, a step that succeeded on or before the due date, or a release as a step.
