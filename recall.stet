@@ -23,6 +23,8 @@ pub type StepFailed = steps.StepFailed
 pub type Calibration = watched.Calibration
 pub type Failure = watched.Failure
 pub type Instrument = watched.Instrument
+pub type Quarantine = watched.Quarantine
+pub type Quarantined = watched.Quarantined
 pub type Success = watched.Success
 pub type WatchError = watched.WatchError
 pub type Watchlist = watched.Watchlist

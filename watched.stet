@@ -1,6 +1,8 @@
 // The instruments that a lab watches, with their due dates and calibrations, and how far each
 // one has come up the ladder.
 
+part quarantine
+
 must only panic explicitly
 
 import json { Json }
@@ -28,6 +30,7 @@ pub type Instrument {
   pub readonly failure: Failure? = none,
   pub readonly last_calibration: Calibration? = none,
   pub readonly replaced_dues: List<Date> = [],
+  pub readonly quarantine: Quarantine? = none,
 }
   // These are also tested as JSON is read, which they wouldn't be if they called a method.
   claim every success in @done { @due.is_before(success.on) }
@@ -83,6 +86,9 @@ fn Instrument.record_outcome(edit self, action: Action, today: Date, outcome: Ou
     :succeeded => {
       @done.push(Success { action, on: today })
       @failure = none
+      if action == :quarantine {
+        @quarantine = Quarantine { since: @quarantine?.since else today, due: @due }
+      }
     }
     :failed(reason) => {
       since = if @failure is some(earlier) and earlier.action == action {
@@ -285,9 +291,11 @@ pub fn Watchlist.record_calibration(edit self, id: Str, on: Date, due: Date) fai
   instrument.last_calibration = Calibration { on, settled_due: due, settled_earlier }
   instrument.replaced_dues.retain(date => on < date and due < date)
   instrument.failure = none
+  if edit instrument.quarantine is some(quarantine) { quarantine.is_recalibrated = true }
 }
 
-// Forgets all about an instrument, such as one that's been scrapped.
+// Forgets all about an instrument, such as one that's been scrapped. If it's in quarantine, that's
+// forgotten too, and nothing releases it.
 pub fn Watchlist.remove(edit self, id: Str) fails WatchError {
   claim fails == ((old self).get(id) is none)
   claim if fails { identical(self, old self) }

@@ -1,6 +1,7 @@
 // A lab whose handlers call a port, so that tests can choose their answers and ask about their
 // order.
 
+import json
 import recall { Calendar, Job, Ladder, StepFailed, Watchlist }
 import time { Date }
 
@@ -42,4 +43,8 @@ pub fn watching(ids: [Str], due: Date) -> Watchlist {
   var watchlist = Watchlist.new()
   for id in ids { watchlist.watch(id, due) }
   watchlist
+}
+
+pub fn restarted(watchlist: Watchlist) -> Watchlist {
+  json.decode_saved<Watchlist>(json.encode(watchlist))
 }

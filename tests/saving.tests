@@ -3,7 +3,7 @@ import recall { Watchlist }
 import runs
 
 import ../dates { date, march }
-import ./lab { Lab, WorkingLab, usual_ladder, watching }
+import ./lab { Lab, WorkingLab, restarted, usual_ladder, watching }
 
 with Lab = WorkingLab {}
 
@@ -58,10 +58,6 @@ test "a restart keeps an earlier calibration's due date, until a calibration pas
   expect loaded.watch("scale", march(20)) fails :already_calibrated(..)
   loaded.record_calibration("scale", march(20), due: march(30))
   expect not json.encode(loaded).contains("settled_earlier")
-}
-
-fn restarted(watchlist: Watchlist) -> Watchlist {
-  json.decode_saved<Watchlist>(json.encode(watchlist))
 }
 
 test "a replaced due date is settled, through restarts and a later calibration" {

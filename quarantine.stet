@@ -1,0 +1,32 @@
+// Which instruments are locked in the asset register, and when each may be released.
+
+part of watched
+
+// This outlasts the ladder that led to it. `since` is the first day in quarantine. `due` is the due
+// date for which the quarantine step last succeeded, and `is_recalibrated` says whether a
+// calibration has been recorded since then. Dates can't say that, as certificates arrive late.
+pub data Quarantine { since: Date, due: Date, is_recalibrated: Bool = false }
+
+fn Instrument.is_overdue(self, day: Date) -> Bool { @due.is_before(day) and not @is_calibrated() }
+
+// Whether the instrument is in quarantine, and a run on this day may release it.
+pub fn Instrument.is_ready(self, day: Date) -> Bool {
+  @quarantine is some(quarantine)
+    and quarantine.is_recalibrated
+    and @last_calibration is some(calibration)
+    and calibration.on <= day
+    and not @is_overdue(day)
+}
+
+// A row of the quarantine list.
+pub data Quarantined { id: Text, since: Date, is_ready: Bool }
+
+// Lists the instruments that are in quarantine now, in the order of `ids`. The day only decides
+// which of them are ready.
+pub fn Watchlist.quarantined(self, day: Date) -> List<Quarantined> {
+  @ids().filter_map(id => {
+    instrument = try @get(id)
+    quarantine = try instrument.quarantine
+    Quarantined { id, since: quarantine.since, is_ready: instrument.is_ready(day) }
+  })
+}

@@ -1,0 +1,81 @@
+import recall { Ladder, Quarantined, Watchlist }
+import runs
+import time { Date }
+
+import ../dates { april, date, march, may }
+import ./lab { Lab, WorkingLab, restarted, usual_ladder, watching }
+
+with Lab = WorkingLab {}
+
+// Runs the ladder on each of these days, and returns a line for each attempt.
+fn run_on(ladder: Ladder, edit watchlist: Watchlist, days: [Date]) -> List<Text> {
+  var lines = List<Text>()
+  for day in days {
+    for attempt in ladder.run_due(edit watchlist, day) {
+      lines.push("{attempt.job.id} {attempt.job.action} {attempt.job.due} {attempt.outcome}")
+    }
+  }
+
+  lines
+}
+
+// Takes instruments that are due on the 15th of March as far as quarantine, on the 26th.
+fn climb(edit watchlist: Watchlist) {
+  runs.keeping(() => {
+    _ = run_on(usual_ladder([0, 3, 5]), edit watchlist, [march(16), march(19), march(26)])
+  })
+}
+
+fn in_quarantine(ids: [Str]) -> Watchlist {
+  var watchlist = watching(ids, march(15))
+  climb(edit watchlist)
+  watchlist
+}
+
+fn held(id: Str) -> Quarantined { Quarantined { id, since: march(26), is_ready: false } }
+fn ready(id: Str) -> Quarantined { Quarantined { ..held(id), is_ready: true } }
+
+test "the list has the instruments whose quarantine succeeded, in the watchlist's order" {
+  Lab.quarantine.answer_next(:down)
+  var watchlist = in_quarantine(["a", "b", "c", "d"])
+  expect watchlist.quarantined(march(each(1, 29))) == [held("b"), held("c"), held("d")]
+
+  watchlist.remove("b")
+  watchlist.watch("b", march(15))
+  expect watchlist.quarantined(march(29)) == [held("c"), held("d")]
+}
+
+test "an instrument is ready from the day of its calibration, until it's overdue again" {
+  var watchlist = in_quarantine(["a"])
+  watchlist.record_calibration("a", march(30), due: march(15))
+  expect watchlist.quarantined(march(29)) == [held("a")]
+  expect watchlist.quarantined(each(march(30), date("9999-12-31"))) == [ready("a")]
+
+  watchlist.watch("a", april(30))
+  watchlist = restarted(watchlist)
+  expect watchlist.quarantined(each(march(30), april(30))) == [ready("a")]
+  expect watchlist.quarantined(may(1)) == [held("a")]
+}
+
+test "a calibration that was recorded before the quarantine doesn't count, nor does a refused one" {
+  var watchlist = watching(["a"], march(1))
+  watchlist.record_calibration("a", march(1), due: march(1))
+  watchlist.watch("a", march(15))
+  climb(edit watchlist)
+  watchlist.watch("a", april(30))
+  expect watchlist.record_calibration("a", march(1), due: april(30)) fails :already_calibrated(..)
+  expect watchlist.record_calibration("a", march(29), due: march(15)) fails :wrong_due_date(..)
+  expect watchlist.quarantined(march(29)) == [held("a")]
+}
+
+test "a second quarantine keeps the first day, and needs another calibration" {
+  var watchlist = in_quarantine(["a"])
+  watchlist.record_calibration("a", march(29), due: march(15))
+  watchlist.watch("a", march(31))
+  runs.keeping(() => {
+    expect run_on(usual_ladder([0, 0, 0]), edit watchlist, [april(1)]).size == 3
+  })
+
+  watchlist.watch("a", april(30))
+  expect watchlist.quarantined(april(2)) == [held("a")]
+}
