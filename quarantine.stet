@@ -18,6 +18,16 @@ pub fn Instrument.is_ready(self, day: Date) -> Bool {
     and not @is_overdue(day)
 }
 
+// Records that staff released an instrument by hand, such as after granting an extension. That
+// needs no calibration, and leaves the ladder's progress alone.
+pub fn Watchlist.record_release(edit self, id: Str, on: Date) fails WatchError {
+  edit entry = @entries.get(id) else fail :unknown_instrument(id)
+  edit instrument = entry.instrument
+  if instrument.quarantine is none { fail :not_in_quarantine(id) }
+  if instrument.is_overdue(on) { fail :overdue(id, instrument.due) }
+  instrument.quarantine = none
+}
+
 // A row of the quarantine list.
 pub data Quarantined { id: Text, since: Date, is_ready: Bool }
 

@@ -106,6 +106,8 @@ pub type WatchError =
   | unknown_instrument(Text)
   | already_calibrated(id: Text, on: Date)
   | wrong_due_date(id: Text, current: Date)
+  | not_in_quarantine(Text)
+  | overdue(id: Text, due: Date)
 
 WatchError is Shown {
   fn text(self) -> Text {
@@ -114,6 +116,8 @@ WatchError is Shown {
       :already_calibrated(id, on) => "{id} was already calibrated on {on}"
       :wrong_due_date(id, current) =>
         "{id} is due on {current}, but the calibration isn't for that date"
+      :not_in_quarantine(id) => "{id} isn't in quarantine"
+      :overdue(id, due) => "{id} can't be released, as it was due on {due} and is overdue"
     }
   }
 }

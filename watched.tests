@@ -180,3 +180,8 @@ expect "{WatchError.already_calibrated("oven", march(9))}"
 
 expect "{WatchError.wrong_due_date("oven", march(9))}"
   == "oven is due on 2027-03-09, but the calibration isn't for that date"
+
+expect "{WatchError.not_in_quarantine("oven")}" == "oven isn't in quarantine"
+
+expect "{WatchError.overdue("oven", march(9))}"
+  == "oven can't be released, as it was due on 2027-03-09 and is overdue"

@@ -79,3 +79,42 @@ test "a second quarantine keeps the first day, and needs another calibration" {
   watchlist.watch("a", april(30))
   expect watchlist.quarantined(april(2)) == [held("a")]
 }
+
+test "a release by hand needs an instrument that's in quarantine and isn't overdue" {
+  for answer in [Lab.quarantine.ok, :ok, :down] { Lab.quarantine.answer_next(answer) }
+  var watchlist = in_quarantine(["a", "b", "c"])
+  expect watchlist.record_release("c", march(29)) fails :not_in_quarantine("c")
+  watchlist.record_calibration("c", march(29), due: march(15))
+  expect watchlist.record_release("z", march(29)) fails :unknown_instrument("z")
+  expect watchlist.record_release("c", march(29)) fails :not_in_quarantine("c")
+  expect watchlist.record_release("a", march(29)) fails :overdue("a", march(15))
+
+  watchlist.watch("a", april(30))
+  watchlist.record_release("a", march(29))
+  expect watchlist.record_release("a", march(29)) fails :not_in_quarantine("a")
+  expect watchlist.quarantined(march(29)) == [held("b")]
+
+  watchlist.record_calibration("a", march(30), due: april(30))
+  watchlist.remove("b")
+  watchlist.watch("b", date("2027-09-15"))
+  runs.keeping(() => {
+    expect run_on(usual_ladder([0, 3, 5]), edit watchlist, [march(30)]) == []
+  })
+
+  expect watchlist.quarantined(march(30)) == []
+}
+
+test "a release by hand leaves the ladder's progress, and a later quarantine has a new first day" {
+  var watchlist = in_quarantine(["a"])
+  watchlist.watch("a", march(31))
+  runs.keeping(() => {
+    ladder = usual_ladder([0, 1, 1])
+    expect run_on(ladder, edit watchlist, [april(1)]) == ["a notify_owner 2027-03-31 succeeded"]
+    expect watchlist.record_release("a", april(1)) fails :overdue("a", march(31))
+    watchlist.record_release("a", march(31))
+    expect run_on(ladder, edit watchlist, [april(2), april(5)])
+      == ["a copy_manager 2027-03-31 succeeded", "a quarantine 2027-03-31 succeeded"]
+  })
+
+  expect watchlist.quarantined(april(5)) == [Quarantined { ..held("a"), since: april(5) }]
+}
