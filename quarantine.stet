@@ -40,3 +40,24 @@ pub fn Watchlist.quarantined(self, day: Date) -> List<Quarantined> {
     Quarantined { id, since: quarantine.since, is_ready: instrument.is_ready(day) }
   })
 }
+
+// An older save only has a quarantine among its done steps. No step runs for a due date that's
+// settled, so if it's settled now, a calibration was recorded after the quarantine.
+fn Instrument.recover_quarantine(edit self) {
+  if @done.first_where(success => success.action == :quarantine) is some(step) {
+    @quarantine = Quarantine { since: step.on, due: @due, is_recalibrated: @is_calibrated() }
+  }
+}
+
+// An older save's instrument is read as it was saved, apart from the quarantine that it's given.
+spec fn is_recovered_from(saved: Instrument, loaded: Instrument) -> Bool {
+  if saved.has_done(:quarantine) {
+    loaded == Instrument { ..saved, quarantine: loaded.quarantine }
+      and loaded.quarantine is some(quarantine)
+      and saved.done.has(Success { action: :quarantine, on: quarantine.since })
+      and quarantine.due == saved.due
+      and quarantine.is_recalibrated == is_settled(saved.last_calibration, saved.due)
+  } else {
+    loaded == saved
+  }
+}

@@ -136,22 +136,35 @@ pub type Watchlist { entries: Map<Text, Entry>, next_arrival: Int }
 // time.
 pub Watchlist is Json { is_saved = true }
 
-// The instruments are saved in order, so their arrivals needn't be.
-pub data SavedWatchlist { instruments: Map<Text, Instrument> }
+// The instruments are saved in order, so their arrivals needn't be. A quarantine step stays done
+// after a release, so it takes `keeps_quarantines` to tell a released instrument from one in an
+// older save. A version wouldn't do, as it isn't written inside an importer's own unversioned type.
+pub data SavedWatchlist { instruments: Map<Text, Instrument>, keeps_quarantines: Bool = false }
 
 pub Watchlist is StandIn {
   fn stand_in(self) -> SavedWatchlist {
     claim every id: Text { result.instruments.get(id) == @get(id) }
+    claim result.keeps_quarantines
 
-    SavedWatchlist { instruments: Map.of(@ids(), id => (id, @entries[id].instrument)) }
+    SavedWatchlist {
+      instruments: Map.of(@ids(), id => (id, @entries[id].instrument)),
+      keeps_quarantines: true,
+    }
   }
 
   fn from_stand_in(take saved: SavedWatchlist) -> Watchlist? {
-    claim result is some(loaded) and every id: Text { loaded.get(id) == saved.instruments.get(id) }
+    claim result is some(loaded) and every id: Text {
+      if not saved.keeps_quarantines and saved.instruments.get(id) is some(was) {
+        loaded.get(id) is some(now) and is_recovered_from(was, now)
+      } else {
+        loaded.get(id) == saved.instruments.get(id)
+      }
+    }
 
     var entries = Map<Text, Entry>()
     for id, instrument in saved.instruments {
       entries[id] = Entry { instrument, arrival: entries.size }
+      if not saved.keeps_quarantines { entries[id].instrument.recover_quarantine() }
     }
 
     Watchlist { entries, next_arrival: entries.size }

@@ -1,3 +1,4 @@
+import json
 import recall { Ladder, Quarantined, Watchlist }
 import runs
 import time { Date }
@@ -117,4 +118,35 @@ test "a release by hand leaves the ladder's progress, and a later quarantine has
   })
 
   expect watchlist.quarantined(april(5)) == [Quarantined { ..held("a"), since: april(5) }]
+}
+
+const old_save = `{"instruments":{"a":{"due":"2027-03-15","done":[`
+  + `{"action":"notify_owner","on":"2027-03-16"},{"action":"copy_manager","on":"2027-03-19"},`
+  + `{"action":"quarantine","on":"2027-03-26"}],`
+  + `"last_calibration":{"on":"2027-03-30","settled_due":"2027-03-15"},"replaced_dues":[]},`
+  + `"b":{"due":"2027-03-15","done":[`
+  + `{"action":"notify_owner","on":"2027-03-16"},{"action":"copy_manager","on":"2027-03-19"},`
+  + `{"action":"quarantine","on":"2027-03-26"}],`
+  + `"last_calibration":{"on":"2026-03-10","settled_due":"2026-03-15"},"replaced_dues":[]}}}`
+
+test "an older save's quarantines are found among its done steps" {
+  var watchlist = json.decode_saved<Watchlist>(old_save)
+  expect watchlist.quarantined(march(31)) == [ready("a"), held("b")]
+  watchlist.watch("b", april(30))
+  expect restarted(watchlist).quarantined(march(31)) == [ready("a"), held("b")]
+}
+
+test "a restart doesn't take a released instrument's done step for an older save's quarantine" {
+  var watchlist = json.decode_saved<Watchlist>(old_save)
+  watchlist.record_release("a", march(31))
+  expect watchlist.get("a")?.has_done(:quarantine) == true
+  expect restarted(watchlist).quarantined(march(31)) == [held("b")]
+}
+
+// An importer's own type may not keep versions, so the upgrade can't depend on one.
+data LabState is json.Json { watchlist: Watchlist }
+
+test "an older save's quarantines are found inside an importer's own type" {
+  state = json.decode<LabState>(`{"watchlist":` + old_save + `}`)
+  expect state.watchlist.quarantined(march(31)) == [ready("a"), held("b")]
 }

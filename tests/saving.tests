@@ -41,7 +41,8 @@ test "the saved form has the progress, the failure and the calibration" {
       + `"failure":{"action":"copy_manager","since":"2027-03-03","reason":"no manager"},`
       + `"replaced_dues":[]},`
       + `"oven":{"due":"2027-03-01","done":[],`
-      + `"last_calibration":{"on":"2027-03-01","settled_due":"2027-03-01"},"replaced_dues":[]}}}`
+      + `"last_calibration":{"on":"2027-03-01","settled_due":"2027-03-01"},"replaced_dues":[]}},`
+      + `"keeps_quarantines":true}`
 
   expect json.encode(json.decode_saved<Watchlist>(saved)) == saved
 }
