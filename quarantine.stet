@@ -5,7 +5,15 @@ part of watched
 // This outlasts the ladder that led to it. `since` is the first day in quarantine. `due` is the due
 // date for which the quarantine step last succeeded, and `is_recalibrated` says whether a
 // calibration has been recorded since then. Dates can't say that, as certificates arrive late.
-pub data Quarantine { since: Date, due: Date, is_recalibrated: Bool = false }
+pub data Quarantine {
+  since: Date,
+  due: Date,
+  is_recalibrated: Bool = false,
+  failure: ReleaseFailure? = none,
+}
+
+// A release that has failed on every attempt from the day `since`, with the latest one's reason.
+pub data ReleaseFailure { since: Date, reason: Text }
 
 fn Instrument.is_overdue(self, day: Date) -> Bool { @due.is_before(day) and not @is_calibrated() }
 
@@ -28,8 +36,21 @@ pub fn Watchlist.record_release(edit self, id: Str, on: Date) fails WatchError {
   instrument.quarantine = none
 }
 
+// Only the ladder may call this, once its release handler has returned or failed.
+internal fn Watchlist.record_release_outcome(edit self, id: Str, today: Date, outcome: Outcome) {
+  proved require @get(id) is some(instrument) and instrument.is_ready(today)
+
+  edit entry = @entries.get(id) else panic("the ladder has just looked this id up")
+  match outcome {
+    :succeeded => entry.instrument.quarantine = none
+    :failed(reason) => if edit entry.instrument.quarantine is some(quarantine) {
+      quarantine.failure = ReleaseFailure { since: quarantine.failure?.since else today, reason }
+    }
+  }
+}
+
 // A row of the quarantine list.
-pub data Quarantined { id: Text, since: Date, is_ready: Bool }
+pub data Quarantined { id: Text, since: Date, is_ready: Bool, failure: ReleaseFailure? = none }
 
 // Lists the instruments that are in quarantine now, in the order of `ids`. The day only decides
 // which of them are ready.
@@ -37,7 +58,12 @@ pub fn Watchlist.quarantined(self, day: Date) -> List<Quarantined> {
   @ids().filter_map(id => {
     instrument = try @get(id)
     quarantine = try instrument.quarantine
-    Quarantined { id, since: quarantine.since, is_ready: instrument.is_ready(day) }
+    Quarantined {
+      id,
+      since: quarantine.since,
+      is_ready: instrument.is_ready(day),
+      failure: quarantine.failure,
+    }
   })
 }
 

@@ -7,7 +7,7 @@ must only panic explicitly
 
 import time { Date }
 
-import ./steps { Step, call_handler }
+import ./steps { Releaser, Step, call_handler, call_releaser }
 import ./watched
 import ./workdays
 
@@ -25,13 +25,15 @@ pub type Failure = watched.Failure
 pub type Instrument = watched.Instrument
 pub type Quarantine = watched.Quarantine
 pub type Quarantined = watched.Quarantined
+pub type ReleaseFailure = watched.ReleaseFailure
 pub type Success = watched.Success
 pub type WatchError = watched.WatchError
 pub type Watchlist = watched.Watchlist
 
 // A step's day is worked out each time that it's needed, so a closure that's declared on `calendar`
 // also moves the steps that are already waiting.
-pub type Ladder { pub calendar: Calendar, steps: List<Step> }
+pub type Ladder { pub calendar: Calendar, steps: List<Step>, releaser: Releaser? }
+  claim every step in @steps { step.action != :release }
   claim every at, step in @steps {
     if step.action == :quarantine { @steps[..at].any(earlier => earlier.action == :notify_owner) }
   }
@@ -39,13 +41,19 @@ pub type Ladder { pub calendar: Calendar, steps: List<Step> }
   // Progress is kept by action, so the second of two steps with the same one would never run.
   claim every at, step in @steps { @steps[..at].all(earlier => earlier.action != step.action) }
 
-pub type LadderError = repeated_step(Action) | quarantine_before_notice
+pub type LadderError =
+  | repeated_step(Action)
+  | quarantine_before_notice
+  | release_as_step
+  | repeated_release_handler
 
 LadderError is Shown {
   fn text(self) -> Text {
     match self {
       :repeated_step(action) => "the ladder already has the step {action}"
       :quarantine_before_notice => "the owner's notice has to come before quarantine"
+      :release_as_step => "a release isn't a step, so add its handler with add_release_handler"
+      :repeated_release_handler => "the ladder already has a release handler"
     }
   }
 }
@@ -53,8 +61,9 @@ LadderError is Shown {
 // A ladder keeps its handlers, so it has to be made and used inside `runs.keeping`.
 pub fn Ladder.new(take calendar: Calendar) -> Ladder {
   claim identical(result.calendar, old calendar) and result.steps.is_empty()
+  claim result.releaser is none
 
-  Ladder { calendar, steps: [] }
+  Ladder { calendar, steps: [], releaser: none }
 }
 
 // Adds a step after the others. Its delay is in working days, and counts from the day that the step
@@ -65,17 +74,32 @@ pub fn Ladder.add_step(edit self, take action: Action, delay: Size, take handler
 
   claim fails
     == ((old @steps).any(step => step.action == action)
+      or action == :release
       or (action == :quarantine and (old @steps).all(step => step.action != :notify_owner)))
   claim @steps.map(step => (step.action, step.delay))
     == if succeeds { before + [(action, delay)] } else { before }
   claim identical(@calendar, old @calendar)
+  claim (@releaser is none) == (old @releaser is none)
 
+  if action == :release { fail :release_as_step }
   if @has_step(action) { fail :repeated_step(action) }
   if action == :quarantine and not @has_step(:notify_owner) { fail :quarantine_before_notice }
   @steps.push(Step.new(action, delay, handler))
 }
 
 fn Ladder.has_step(self, action: Action) -> Bool { @steps.any(step => step.action == action) }
+
+// Gives the ladder the handler that unlocks an instrument, once that's ready to leave quarantine.
+pub fn Ladder.add_release_handler(edit self, take handler: Handler) fails LadderError {
+  claim fails == (old @releaser is not none)
+  claim @releaser is not none
+  claim @steps.map(step => (step.action, step.delay))
+    == (old @steps).map(step => (step.action, step.delay))
+  claim identical(@calendar, old @calendar)
+
+  if @releaser is not none { fail :repeated_release_handler }
+  @releaser = Releaser.new(handler)
+}
 
 // A step, and the first day on which it may run.
 pub data NextStep { action: Action, on: Date }
@@ -136,8 +160,9 @@ fn check_clock(watchlist: Watchlist, id: Str, today: Date) fails FutureSuccess {
   }
 }
 
-// Runs every step that's due by `today`, and returns the attempts in order. An instrument climbs
-// until it reaches a step that isn't due or that fails, and the next call retries that one.
+// Runs every step that's due by `today` and every release that's ready, and returns the attempts in
+// order. An instrument climbs until it reaches a step that isn't due or that fails, and the next
+// call retries that one.
 pub fn Ladder.run_due(self, edit watchlist: Watchlist, today: Date) -> List<Attempt>
     fails FutureSuccess uses tasks {
   claim before call_handler(job, _) {
@@ -204,8 +229,9 @@ pub fn Ladder.run_due(self, edit watchlist: Watchlist, today: Date) -> List<Atte
     invariant counts_only_successes(old watchlist, watchlist)
     invariant adds_only_today(old watchlist, watchlist, today)
 
-    // Each success uses up a step, so this is enough to climb the whole ladder.
-    for climbed in 0..@steps.size {
+    // Each success uses up a step, so this is enough to climb the whole ladder. One with no steps
+    // still needs a turn, for a release.
+    for climbed in 0..max(@steps.size, 1) {
       invariant reports_calls(attempts) and has_every_call(attempts)
       invariant every call_handler(job, _) failed _ { ids[..at].has(job.id) }
       invariant every other in ids[..at] { other == id or @is_caught_up(watchlist, other, today) }
@@ -216,7 +242,7 @@ pub fn Ladder.run_due(self, edit watchlist: Watchlist, today: Date) -> List<Atte
 
       attempt = @run_next(edit watchlist, id, today) else break
       attempts.push(attempt)
-      if attempt.outcome is :failed(_) { break }
+      if attempt.outcome is :failed(_) or attempt.job.action == :release { break }
     }
 
     prove @is_caught_up(watchlist, id, today)
@@ -225,9 +251,9 @@ pub fn Ladder.run_due(self, edit watchlist: Watchlist, today: Date) -> List<Atte
   attempts
 }
 
-// Runs one instrument's next step, or returns none if it has none that's due by `today`. Use this
-// in place of `run_due` to save the watchlist, or to record calibrations, between one step and the
-// next.
+// Runs one instrument's release if it's ready, or its next step if that's due by `today`, and
+// otherwise returns none. Use this in place of `run_due` to save the watchlist, or to record
+// calibrations, between one step and the next.
 pub fn Ladder.run_next(self, edit watchlist: Watchlist, id: Str, today: Date) -> Attempt?
     fails FutureSuccess uses tasks {
   spec was = (old watchlist).get(id)
@@ -309,6 +335,10 @@ pub fn Ladder.run_next(self, edit watchlist: Watchlist, id: Str, today: Date) ->
 
   check_clock(watchlist, id, today)
   instrument = try watchlist.get(id)
+
+  // Only an overdue instrument has a step that's due, so this passes over none.
+  if instrument.is_ready(today) { return @run_release(edit watchlist, id, today) }
+
   step = try @first_undone(instrument)
   if today.is_before(try @day_of(step, instrument)) { return none }
 
@@ -326,7 +356,21 @@ pub fn Ladder.run_next(self, edit watchlist: Watchlist, id: Str, today: Date) ->
   Attempt { job, outcome }
 }
 
+// Returns none if there's no release handler, and the instrument then waits.
+fn Ladder.run_release(self, edit watchlist: Watchlist, id: Str, today: Date) -> Attempt?
+    uses tasks {
+  proved require watchlist.get(id) is some(instrument) and instrument.is_ready(today)
+
+  releaser = try @releaser
+  job = Job { action: :release, id, due: try watchlist.get(id)?.quarantine?.due }
+  var outcome = Outcome.succeeded
+  call_releaser(job, releaser) catch e { outcome = :failed(e.reason) }
+  watchlist.record_release_outcome(id, today, outcome)
+  Attempt { job, outcome }
+}
+
 claim never uses call_handler except [Ladder.run_next]
+claim never uses call_releaser except [Ladder.run_next]
 
 spec fn Ladder.is_first_undone(self, at: Int, instrument: Instrument) -> Bool {
   0 <= at < @steps.size

@@ -62,5 +62,10 @@ expect "{LadderError.repeated_step(:quarantine)}" == "the ladder already has the
 expect "{LadderError.quarantine_before_notice}"
   == "the owner's notice has to come before quarantine"
 
+expect "{LadderError.release_as_step}"
+  == "a release isn't a step, so add its handler with add_release_handler"
+
+expect "{LadderError.repeated_release_handler}" == "the ladder already has a release handler"
+
 expect "{FutureSuccess { id: "oven", on: march(9) }}"
   == "oven has a step that succeeded on 2027-03-09, after the day of this run"

@@ -5,7 +5,8 @@ import time { Date }
 
 // Names a step. The ladder only enforces that `notify_owner` comes before `quarantine`, so use
 // those two for what they say, and `custom` for any other step, such as a second reminder.
-pub type Action = notify_owner | copy_manager | quarantine | custom(Text)
+// `release` isn't a step, and only names the job of a release handler.
+pub type Action = notify_owner | copy_manager | quarantine | custom(Text) | release
 
 pub Action is Json
 
@@ -16,6 +17,7 @@ Action is Shown {
       :copy_manager => "copy_manager"
       :quarantine => "quarantine"
       :custom(name) => "custom(\"{name}\")"
+      :release => "release"
     }
   }
 }
@@ -24,7 +26,7 @@ Action is Shown {
 // an idempotency key.
 pub data Job { action: Action, id: Text, due: Date }
 
-// A handler fails with this to have its step retried.
+// A handler fails with this to have its step or its release retried.
 pub data StepFailed { reason: Text }
 
 pub type Handler = later fn(Job) fails StepFailed
@@ -41,6 +43,17 @@ pub fn call_handler(job: Job, step: Step) fails StepFailed {
   proved require job.action == step.action
 
   step.handler(job)
+}
+
+// A release handler, which is private for the same reason as a step's.
+pub type Releaser { handler: Handler }
+
+pub fn Releaser.new(take handler: Handler) -> Releaser { Releaser { handler } }
+
+pub fn call_releaser(job: Job, releaser: Releaser) fails StepFailed {
+  proved require job.action == :release
+
+  releaser.handler(job)
 }
 
 pub type Outcome = succeeded | failed(reason: Text)

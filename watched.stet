@@ -35,6 +35,10 @@ pub type Instrument {
   // These are also tested as JSON is read, which they wouldn't be if they called a method.
   claim every success in @done { @due.is_before(success.on) }
 
+  // A release isn't a step.
+  claim every success in @done { success.action != :release }
+  claim if @failure is some(failure) { failure.action != :release }
+
   // The notice comes before quarantine in the list, and so by the next claim in time too.
   // allow(slow-guard): `done` only has one entry for each step
   claim every at, success in @done {
@@ -59,6 +63,7 @@ pub fn Instrument.has_done(self, action: Action) -> Bool {
 // Whether this step can succeed today without breaking the claims on `done`.
 spec fn Instrument.may_record(self, action: Action, today: Date) -> Bool {
   @due.is_before(today)
+    and action != :release
     and (action != :quarantine or @has_done(:notify_owner))
     and @done.all(earlier => earlier.on <= today)
     and not @has_done(action)
@@ -87,7 +92,12 @@ fn Instrument.record_outcome(edit self, action: Action, today: Date, outcome: Ou
       @done.push(Success { action, on: today })
       @failure = none
       if action == :quarantine {
-        @quarantine = Quarantine { since: @quarantine?.since else today, due: @due }
+        @quarantine = Quarantine {
+          since: @quarantine?.since else today,
+          due: @due,
+          is_recalibrated: false,
+          failure: none,
+        }
       }
     }
     :failed(reason) => {

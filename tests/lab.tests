@@ -9,6 +9,7 @@ pub port Lab {
   notify(id: Str) -> ok | down
   copy_manager(id: Str) -> ok | down
   quarantine(id: Str) -> ok | down
+  release(id: Str) -> ok | refused(Text)
 }
 
 pub data WorkingLab {}
@@ -17,6 +18,7 @@ pub WorkingLab is Lab {
   fn notify(self, _id: Str) -> Lab.notify { :ok }
   fn copy_manager(self, _id: Str) -> Lab.copy_manager { :ok }
   fn quarantine(self, _id: Str) -> Lab.quarantine { :ok }
+  fn release(self, _id: Str) -> Lab.release { :ok }
 }
 
 pub fn notify(job: Job) {
@@ -31,11 +33,21 @@ pub fn quarantine(job: Job) {
   if Lab.quarantine(job.id) is :down { fail StepFailed { reason: "no register" } }
 }
 
+pub fn release(job: Job) {
+  if Lab.release(job.id) is :refused(reason) { fail StepFailed { reason } }
+}
+
 pub fn usual_ladder(delays: [Size; 3], closures: [Date] = []) -> Ladder {
   var ladder = Ladder.new(Calendar.new(closures))
   ladder.add_step(:notify_owner, delays[0], notify)
   ladder.add_step(:copy_manager, delays[1], copy_manager)
   ladder.add_step(:quarantine, delays[2], quarantine)
+  ladder
+}
+
+pub fn releasing_ladder(delays: [Size; 3] = [0, 3, 5], closures: [Date] = []) -> Ladder {
+  var ladder = usual_ladder(delays, closures)
+  ladder.add_release_handler(release)
   ladder
 }
 

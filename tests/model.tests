@@ -47,6 +47,8 @@ FlakyLab is Lab {
   fn quarantine(self, _id: Str) -> Lab.quarantine {
     if @failing.has(2) { :down } else { :ok }
   }
+
+  fn release(self, _id: Str) -> Lab.release { :ok }
 }
 
 // Returns the steps that should be tried today, and whether each succeeds.

@@ -1,10 +1,12 @@
 import json
-import recall { Ladder, Quarantined, Watchlist }
+import recall {
+  Attempt, Calendar, FutureSuccess, Job, Ladder, NextStep, Quarantined, ReleaseFailure, Watchlist,
+}
 import runs
 import time { Date }
 
 import ../dates { april, date, march, may }
-import ./lab { Lab, WorkingLab, restarted, usual_ladder, watching }
+import ./lab { Lab, WorkingLab, release, releasing_ladder, restarted, usual_ladder, watching }
 
 with Lab = WorkingLab {}
 
@@ -20,12 +22,21 @@ fn run_on(ladder: Ladder, edit watchlist: Watchlist, days: [Date]) -> List<Text>
   lines
 }
 
-// Takes instruments that are due on the 15th of March as far as quarantine, on the 26th.
-fn climb(edit watchlist: Watchlist) {
-  runs.keeping(() => {
-    _ = run_on(usual_ladder([0, 3, 5]), edit watchlist, [march(16), march(19), march(26)])
-  })
+// The same, with the usual ladder and a release handler.
+fn run(edit watchlist: Watchlist, days: [Date]) -> List<Text> {
+  runs.keeping(() => run_on(releasing_ladder(), edit watchlist, days))
 }
+
+fn run_alone(edit watchlist: Watchlist, id: Str, day: Date) -> Attempt? {
+  runs.keeping(() => releasing_ladder().run_next(edit watchlist, id, day))
+}
+
+fn next_step(watchlist: Watchlist, id: Str) -> NextStep? {
+  runs.keeping(() => releasing_ladder().next_step(watchlist.get(id) else panic("no {id}")))
+}
+
+// Takes instruments that are due on the 15th of March as far as quarantine, on the 26th.
+fn climb(edit watchlist: Watchlist) { _ = run(edit watchlist, [march(16), march(19), march(26)]) }
 
 fn in_quarantine(ids: [Str]) -> Watchlist {
   var watchlist = watching(ids, march(15))
@@ -98,10 +109,7 @@ test "a release by hand needs an instrument that's in quarantine and isn't overd
   watchlist.record_calibration("a", march(30), due: april(30))
   watchlist.remove("b")
   watchlist.watch("b", date("2027-09-15"))
-  runs.keeping(() => {
-    expect run_on(usual_ladder([0, 3, 5]), edit watchlist, [march(30)]) == []
-  })
-
+  expect run(edit watchlist, [march(30)]) == []
   expect watchlist.quarantined(march(30)) == []
 }
 
@@ -120,6 +128,137 @@ test "a release by hand leaves the ladder's progress, and a later quarantine has
   expect watchlist.quarantined(april(5)) == [Quarantined { ..held("a"), since: april(5) }]
 }
 
+fn released(id: Str) -> Attempt {
+  Attempt { job: Job { action: :release, id, due: march(15) }, outcome: :succeeded }
+}
+
+test "a late certificate releases an instrument on the next run, even on a Saturday, and only once" {
+  var watchlist = in_quarantine(["a"])
+  expect run(edit watchlist, [march(29)]) == []
+  expect watchlist.quarantined(march(29)) == [held("a")]
+
+  watchlist.record_calibration("a", march(24), due: march(15))
+  expect watchlist.quarantined(march(29)) == [ready("a")]
+  expect next_step(watchlist, "a") is none
+  expect Lab.release never called
+
+  expect run(edit watchlist, [april(3)]) == ["a release 2027-03-15 succeeded"]
+  watchlist = restarted(watchlist)
+  expect watchlist.quarantined(april(5)) == []
+  expect run(edit watchlist, [april(5)]) == []
+  expect Lab.release.calls.size == 1
+}
+
+test "a failed release is retried with the same job, through a new due date and restarts" {
+  var watchlist = in_quarantine(["a"])
+  watchlist.record_calibration("a", march(30), due: march(15))
+  watchlist.watch("a", date("2028-03-30"))
+  watchlist = restarted(watchlist)
+  for reason in ["offline", "locked"] { Lab.release.answer_next(:refused(reason)) }
+  expect run(edit watchlist, [march(30)]) == ["a release 2027-03-15 failed: offline"]
+  expect run(edit watchlist, [march(31)]) == ["a release 2027-03-15 failed: locked"]
+
+  watchlist = restarted(watchlist)
+  failure = ReleaseFailure { since: march(30), reason: "locked" }
+  expect watchlist.quarantined(march(31)) == [Quarantined { ..ready("a"), failure }]
+  expect run_alone(edit watchlist, "a", april(1)) == released("a")
+  expect watchlist.quarantined(april(1)) == []
+  expect next_step(watchlist, "a") == NextStep { action: :notify_owner, on: date("2028-03-31") }
+}
+
+test "a release is for the due date of the latest quarantine, and waits for the calibration's day" {
+  var watchlist = in_quarantine(["a"])
+  watchlist.watch("a", april(30))
+  expect run(edit watchlist, [april(1)]) == []
+  expect watchlist.quarantined(april(1)) == [held("a")]
+  expect run(edit watchlist, [may(3), may(6), may(13)]) == [
+    "a notify_owner 2027-04-30 succeeded",
+    "a copy_manager 2027-04-30 succeeded",
+    "a quarantine 2027-04-30 succeeded",
+  ]
+
+  expect watchlist.quarantined(may(13)) == [held("a")]
+  watchlist.record_calibration("a", may(18), due: april(30))
+  expect run(edit watchlist, [may(17)]) == []
+  expect run(edit watchlist, [may(18)]) == ["a release 2027-04-30 succeeded"]
+}
+
+test "a failed release isn't retried while overdue, and a new quarantine clears the failure" {
+  var watchlist = in_quarantine(["a"])
+  watchlist.record_calibration("a", march(29), due: march(15))
+  watchlist.watch("a", march(31))
+  Lab.release.answer_next(:refused("offline"))
+  expect run(edit watchlist, [march(31)]) == ["a release 2027-03-15 failed: offline"]
+  expect run(edit watchlist, [april(1)]) == ["a notify_owner 2027-03-31 succeeded"]
+  failure = ReleaseFailure { since: march(31), reason: "offline" }
+  expect watchlist.quarantined(april(1)) == [Quarantined { ..held("a"), failure }]
+
+  expect run(edit watchlist, [april(6), april(13)])
+    == ["a copy_manager 2027-03-31 succeeded", "a quarantine 2027-03-31 succeeded"]
+  watchlist.watch("a", date("2027-06-30"))
+  expect run(edit watchlist, [april(14)]) == []
+  expect watchlist.quarantined(april(14)) == [held("a")]
+}
+
+test "a release is reported at its instrument's place, and a refused run releases nothing" {
+  var watchlist = watching(["x"], march(26))
+  watchlist.watch("a", march(15))
+  watchlist.watch("y", march(26))
+  climb(edit watchlist)
+  watchlist.record_calibration("a", march(27), due: march(15))
+  Lab.release.answer_next(:refused("offline"))
+  expect run(edit watchlist, [march(29)]) == [
+    "x notify_owner 2027-03-26 succeeded",
+    "a release 2027-03-15 failed: offline",
+    "y notify_owner 2027-03-26 succeeded",
+  ]
+
+  expect run(edit watchlist, [march(28)]) fails FutureSuccess { id: "x", on: march(29) }
+  expect Lab.release.calls.size == 1 and Lab.notify.calls.size == 3
+  expect run_alone(edit watchlist, "a", march(28)) == released("a")
+}
+
+test "a ready instrument waits for a release handler, and a second handler is refused" {
+  var watchlist = in_quarantine(["a"])
+  watchlist.record_calibration("a", march(29), due: march(15))
+  runs.keeping(() => {
+    var ladder = usual_ladder([0, 3, 5])
+    expect run_on(ladder, edit watchlist, [march(29)]) == []
+    expect watchlist.quarantined(march(29)) == [ready("a")]
+
+    ladder.add_release_handler(release)
+    expect ladder.add_release_handler(_ => panic("refused")) fails :repeated_release_handler
+    expect ladder.run_due(edit watchlist, march(30)) == [released("a")]
+  })
+
+  expect Lab.release.calls.size == 1
+}
+
+test "a ladder with no steps still releases, on a day that the lab is closed" {
+  var watchlist = in_quarantine(["a"])
+  watchlist.record_calibration("a", march(29), due: march(15))
+  runs.keeping(() => {
+    var ladder = Ladder.new(Calendar.new([march(29)]))
+    ladder.add_release_handler(release)
+    expect ladder.run_due(edit watchlist, march(29)) == [released("a")]
+  })
+}
+
+test "a release can't be added as a step, and a lab's own step of that name releases nothing" {
+  var watchlist = in_quarantine(["a"])
+  runs.keeping(() => {
+    var ladder = releasing_ladder()
+    expect ladder.add_step(:release, 0, _ => {}) fails :release_as_step
+    ladder.add_step(:custom("release"), 0, _ => {})
+    expect run_on(ladder, edit watchlist, [march(29)])
+      == [`a custom("release") 2027-03-15 succeeded`]
+    expect watchlist.quarantined(march(29)) == [held("a")]
+
+    watchlist.record_calibration("a", march(29), due: march(15))
+    expect ladder.run_due(edit watchlist, march(29)) == [released("a")]
+  })
+}
+
 const old_save = `{"instruments":{"a":{"due":"2027-03-15","done":[`
   + `{"action":"notify_owner","on":"2027-03-16"},{"action":"copy_manager","on":"2027-03-19"},`
   + `{"action":"quarantine","on":"2027-03-26"}],`
@@ -134,6 +273,8 @@ test "an older save's quarantines are found among its done steps" {
   expect watchlist.quarantined(march(31)) == [ready("a"), held("b")]
   watchlist.watch("b", april(30))
   expect restarted(watchlist).quarantined(march(31)) == [ready("a"), held("b")]
+  expect run(edit watchlist, [march(31)]) == ["a release 2027-03-15 succeeded"]
+  expect restarted(watchlist).quarantined(march(31)) == [held("b")]
 }
 
 test "a restart doesn't take a released instrument's done step for an older save's quarantine" {

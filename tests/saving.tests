@@ -102,11 +102,20 @@ fn is_readable(action: Str, on: Str) -> Bool {
   json.try_decode<Watchlist>(saved) is not none
 }
 
-// A saved watchlist is refused if it has a quarantine with no notice, or a step that ran too soon.
+// A saved watchlist is refused if it has a quarantine with no notice, a step that ran too soon or a
+// release as a step.
 test is_readable {
   "notify_owner", "2027-03-02" => true
   "quarantine", "2027-03-02"   => false
   "notify_owner", "2027-03-01" => false
+  "release", "2027-03-02"      => false
+}
+
+test "a save can't have a release as its failing step" {
+  saved = `{"instruments":{"scale":{"due":"2027-03-01",`
+    + `"failure":{"action":"notify_owner","since":"2027-03-03","reason":"no mail"}}}}`
+  expect json.try_decode<Watchlist>(saved) is not none
+  expect json.try_decode<Watchlist>(saved.replace("notify_owner", "release")) is none
 }
 
 // Each success is an action and its day of March, in the order that they were saved.
