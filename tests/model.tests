@@ -1,23 +1,29 @@
 // Compares the package with a model that counts days down one at a time, and has no date
 // arithmetic.
 
-import json
-import recall { Action, Watchlist }
+import recall { Action, Quarantined, ReleaseFailure, Watchlist }
 import runs
 import time { Date }
 
 import ../dates { march }
-import ./lab { Lab, usual_ladder, watching }
+import ./lab { Lab, releasing_ladder, restarted, watching }
 
 type Name = scale | oven
-type Stage = Int where 0 <= it <= 2
+type Stage = Int where 0 <= it <= 3
 type Delay = Int where 0 <= it <= 3
 type Lead = Int where 1 <= it <= 4
+type Shift = Int where -3 <= it <= 3
 
 // What happens on a day, before the ladder is run. `failing` has the stages whose handlers are
-// down.
+// down, and the last stage is the release.
 type Day { is_closed: Bool, failing: List<Stage>, event: Event? }
-type Event = calibrate(Name) | reschedule(Name, Lead) | skip_run
+
+type Event =
+  | calibrate(Name, Shift)
+  | reschedule(Name, Lead)
+  | release_by_hand(Name, Shift)
+  | skip_run
+
 type Days = List<Day> where it.size <= 30
 
 const actions: List<Action> = [:notify_owner, :copy_manager, :quarantine]
@@ -29,11 +35,54 @@ type Modeled {
   settled: List<Int> = [],
   stage: Int = 0,
   waited: Int = 0,
+  calibrated_on: Int? = none,
+  history: List<Happening> = [],
 }
 
-shared type FlakyLab { failing: List<Stage> = [] }
+// The model keeps no quarantine, but works one out from all that has happened since the last
+// release.
+type Happening = quarantined(day: Int, due: Int) | calibrated | release_failed(day: Int)
 
-fn FlakyLab.set_failing(edit self, take stages: List<Stage>) { @failing = stages }
+fn Modeled.is_settled(self, due: Int) -> Bool {
+  @settled.has(due) or (@calibrated_on is some(on) and due <= on)
+}
+
+fn Modeled.is_overdue(self, day: Int) -> Bool { day > @due and not @is_settled(@due) }
+
+// Each day that the quarantine step succeeded, with its due date.
+fn Modeled.quarantines(self) -> List<(Int, Int)> {
+  @history.filter_map(it => if it is :quarantined(day, due) { (day, due) } else { none })
+}
+
+fn Modeled.since_last_quarantine(self) -> [Happening] {
+  @history[(@history.find_last_where(it => it is :quarantined(..)) else @history.size)..]
+}
+
+fn Modeled.is_ready(self, day: Int) -> Bool {
+  @since_last_quarantine().has(:calibrated)
+    and @calibrated_on is some(on)
+    and on <= day
+    and not @is_overdue(day)
+}
+
+fn Modeled.row(self, name: Name, day: Int) -> Quarantined? {
+  (since, _) = try @quarantines().first()
+  failed_on =
+    @since_last_quarantine().filter_map(it => if it is :release_failed(on) { on } else { none })
+  failure = failed_on.first().map(first => ReleaseFailure {
+    since: date_of(first),
+    reason: "offline on {failed_on[failed_on.size - 1]}",
+  })
+
+  Quarantined { id: name.name, since: date_of(since), is_ready: @is_ready(day), failure }
+}
+
+shared type FlakyLab { today: Int = 0, failing: List<Stage> = [] }
+
+fn FlakyLab.set_failing(edit self, today: Int, take stages: List<Stage>) {
+  @today = today
+  @failing = stages
+}
 
 FlakyLab is Lab {
   fn notify(self, _id: Str) -> Lab.notify {
@@ -48,25 +97,34 @@ FlakyLab is Lab {
     if @failing.has(2) { :down } else { :ok }
   }
 
-  fn release(self, _id: Str) -> Lab.release { :ok }
+  fn release(self, _id: Str) -> Lab.release {
+    if @failing.has(3) { :refused("offline on {@today}") } else { :ok }
+  }
 }
 
-// Returns the steps that should be tried today, and whether each succeeds.
+// Returns the steps that should be tried today, with each one's due date and whether it succeeds.
 fn Modeled.run(
   edit self,
+  today: Int,
   delays: [Size; 3],
   is_working: Bool,
   failing: [Stage],
-) -> List<(Action, Bool)> {
-  var tried = List<(Action, Bool)>()
-  while not @settled.has(@due) and @stage < 3 {
+) -> List<(Action, Int, Bool)> {
+  var tried = List<(Action, Int, Bool)>()
+  while @is_overdue(today) and @stage < 3 {
     // Today counts as a working day that has been reached, though it hasn't passed yet.
     if @waited + (if is_working { 1 } else { 0 }) <= delays[@stage] { break }
     has_failed = failing.has(@stage)
-    tried.push((actions[@stage], not has_failed))
+    tried.push((actions[@stage], @due, not has_failed))
     if has_failed { break }
+    if @stage == 2 { @history.push(:quarantined(today, @due)) }
     @stage += 1
     @waited = 0
+  }
+
+  if @is_ready(today) and @quarantines().last() is some((_, due)) {
+    tried.push((:release, due, not failing.has(3)))
+    if failing.has(3) { @history.push(:release_failed(today)) } else { @history.clear() }
   }
 
   tried
@@ -76,28 +134,49 @@ fn date_of(day: Int) -> Date { march(1).plus_days(day - 1) else panic("it's in 2
 
 fn apply(event: Event, today: Int, edit watchlist: Watchlist, edit model: List<Modeled>) {
   match event {
-    :calibrate(name) => {
+    :calibrate(name, shift) => {
       edit modeled = model[Int(name)]
       due = modeled.due
-      watchlist.record_calibration(name.name, march(today), due: date_of(due))
+      on = today + shift
+      if modeled.calibrated_on is some(last) and on <= last {
+        expect watchlist.record_calibration(
+          name.name,
+          date_of(on),
+          date_of(due),
+        ) fails :already_calibrated(..)
+        return
+      }
+
+      watchlist.record_calibration(name.name, date_of(on), due: date_of(due))
       modeled.settled += modeled.replaced.filter(earlier => earlier < due) + [due]
+      modeled.calibrated_on = on
+      modeled.history.push(:calibrated)
     }
     :reschedule(name, lead) => {
       due = today + lead
       date = date_of(due)
       edit modeled = model[Int(name)]
-      if modeled.settled.has(due) {
+      if modeled.is_settled(due) {
         expect watchlist.watch(name.name, date) fails :already_calibrated(..)
         return
       }
 
       watchlist.watch(name.name, date)
       if due != modeled.due {
-        modeled = Modeled {
-          due,
-          replaced: modeled.replaced + [modeled.due],
-          settled: modeled.settled,
-        }
+        replaced = modeled.replaced + [modeled.due]
+        modeled = Modeled { ..modeled, due, replaced, stage: 0, waited: 0 }
+      }
+    }
+    :release_by_hand(name, shift) => {
+      edit modeled = model[Int(name)]
+      on = date_of(today + shift)
+      if modeled.quarantines().is_empty() {
+        expect watchlist.record_release(name.name, on) fails :not_in_quarantine(..)
+      } else if modeled.is_overdue(today + shift) {
+        expect watchlist.record_release(name.name, on) fails :overdue(..)
+      } else {
+        watchlist.record_release(name.name, on)
+        modeled.history.clear()
       }
     }
     :skip_run => {}
@@ -106,7 +185,7 @@ fn apply(event: Event, today: Int, edit watchlist: Watchlist, edit model: List<M
 
 fn compare_with_model(delays: [Size; 3], days: [Day]) {
   closures = march(1).through(march(31)).filter(date => days[date.day - 1].is_closed)
-  ladder = usual_ladder(delays, closures)
+  ladder = releasing_ladder(delays, closures)
   var watchlist = watching(["scale", "oven"], march(1))
   var model: List<Modeled> = [Modeled { due: 1 }, Modeled { due: 1 }]
   for at, day in days {
@@ -115,27 +194,28 @@ fn compare_with_model(delays: [Size; 3], days: [Day]) {
     is_run = day.event != :skip_run
     if day.event is some(event) { apply(event, today, edit watchlist, edit model) }
 
-    var expected = List<(Text, Action, Bool)>()
+    var expected = List<(Text, Action, Date, Bool)>()
     for name in Name.all {
       edit modeled = model[Int(name)]
-      if today <= modeled.due { continue }
       if is_run {
-        for (action, is_ok) in modeled.run(delays, is_working, day.failing) {
-          expected.push((name.name, action, is_ok))
+        for (action, due, is_ok) in modeled.run(today, delays, is_working, day.failing) {
+          expected.push((name.name, action, date_of(due), is_ok))
         }
       }
 
-      if is_working { modeled.waited += 1 }
+      if is_working and today > modeled.due { modeled.waited += 1 }
     }
 
     if not is_run { continue }
-    Lab.set_failing(day.failing)
+    Lab.set_failing(today, day.failing)
     attempts = ladder.run_due(edit watchlist, march(today))
-    expect attempts.map(it => (it.job.id, it.job.action, it.outcome == :succeeded)) == expected
+    expect attempts.map(it => (it.job.id, it.job.action, it.job.due, it.outcome == :succeeded))
+      == expected
+    expect watchlist.quarantined(march(today))
+      == Name.all.filter_map(name => model[Int(name)].row(name, today))
 
     // Whatever state a run leaves can be saved, and reads back the same.
-    expect json.decode_saved<Watchlist>(json.encode(watchlist)).get("scale")
-      == watchlist.get("scale")
+    expect restarted(watchlist).get("scale") == watchlist.get("scale")
   }
 }
 
@@ -146,4 +226,13 @@ test "the ladder agrees with a model that counts down" (delays: [Delay; 3], days
   quiet = List.filled(31 - days.size, Day { is_closed: false, failing: [], event: none })
   runs.keeping(() => compare_with_model([delays[0], delays[1], delays[2]], days + quiet))
   expect before Lab.quarantine(id) { Lab.notify(id) returned :ok }
+}
+
+type Month = [Day; 30]
+
+// A month that's full of events, and no delays, take instruments in and out of quarantine often.
+test "releases agree with a model that reads each instrument's history" (days: Month) {
+  quiet = Day { is_closed: false, failing: [], event: none }
+  runs.keeping(() => compare_with_model([0, 0, 0], [quiet] + days))
+  expect before Lab.release(id) { Lab.quarantine(id) returned :ok }
 }
