@@ -19,6 +19,8 @@ fn Instrument.is_overdue(self, day: Date) -> Bool { @due.is_before(day) and not 
 
 // Whether the instrument is in quarantine, and a run on this day may release it.
 pub fn Instrument.is_ready(self, day: Date) -> Bool {
+  claim result == may_release(self, day)
+
   @quarantine is some(quarantine)
     and quarantine.is_recalibrated
     and @last_calibration is some(calibration)
@@ -29,6 +31,20 @@ pub fn Instrument.is_ready(self, day: Date) -> Bool {
 // Records that staff released an instrument by hand, such as after granting an extension. That
 // needs no calibration, and leaves the ladder's progress alone.
 pub fn Watchlist.record_release(edit self, id: Str, on: Date) fails WatchError {
+  claim match (old self).get(id) {
+    none => fails :unknown_instrument(named) and named == id
+    some(was) => if was.quarantine is none {
+      fails :not_in_quarantine(named) and named == id
+    } else if is_past_due(was, on) {
+      fails :overdue(named, due) and named == id and due == was.due
+    } else {
+      succeeds and @get(id) == Instrument { ..was, quarantine: none }
+    }
+  }
+
+  claim if fails { identical(self, old self) }
+  claim is_same_apart_from(id, old self, self)
+
   edit entry = @entries.get(id) else fail :unknown_instrument(id)
   edit instrument = entry.instrument
   if instrument.quarantine is none { fail :not_in_quarantine(id) }
@@ -39,6 +55,17 @@ pub fn Watchlist.record_release(edit self, id: Str, on: Date) fails WatchError {
 // Only the ladder may call this, once its release handler has returned or failed.
 internal fn Watchlist.record_release_outcome(edit self, id: Str, today: Date, outcome: Outcome) {
   proved require @get(id) is some(instrument) and instrument.is_ready(today)
+
+  claim is_same_apart_from(id, old self, self)
+  claim (old self).get(id) is some(was)
+    and was.quarantine is some(quarantine)
+    and @get(id) == Instrument {
+      ..was,
+      quarantine: match outcome {
+        :succeeded => none
+        :failed(reason) => with_failure(quarantine, today, reason)
+      },
+    }
 
   edit entry = @entries.get(id) else panic("the ladder has just looked this id up")
   match outcome {
@@ -55,6 +82,18 @@ pub data Quarantined { id: Text, since: Date, is_ready: Bool, failure: ReleaseFa
 // Lists the instruments that are in quarantine now, in the order of `ids`. The day only decides
 // which of them are ready.
 pub fn Watchlist.quarantined(self, day: Date) -> List<Quarantined> {
+  claim every id: Text {
+    result.any(row => row.id == id) == (@get(id)?.quarantine is not none)
+  }
+
+  claim every row in result {
+    @get(row.id) is some(instrument)
+      and instrument.quarantine is some(quarantine)
+      and row.since == quarantine.since
+      and row.is_ready == may_release(instrument, day)
+      and row.failure == quarantine.failure
+  }
+
   @ids().filter_map(id => {
     instrument = try @get(id)
     quarantine = try instrument.quarantine
@@ -72,6 +111,37 @@ pub fn Watchlist.quarantined(self, day: Date) -> List<Quarantined> {
 fn Instrument.recover_quarantine(edit self) {
   if @done.first_where(success => success.action == :quarantine) is some(step) {
     @quarantine = Quarantine { since: step.on, due: @due, is_recalibrated: @is_calibrated() }
+  }
+}
+
+// The claims use these two and not the code's own tests, so that a slip there can't change them
+// too.
+spec fn is_past_due(instrument: Instrument, day: Date) -> Bool {
+  day.day_number() > instrument.due.day_number()
+    and not is_settled(instrument.last_calibration, instrument.due)
+}
+
+pub spec fn may_release(instrument: Instrument, day: Date) -> Bool {
+  instrument.quarantine?.is_recalibrated == true
+    and instrument.last_calibration is some(latest)
+    and latest.on.day_number() <= day.day_number()
+    and not is_past_due(instrument, day)
+}
+
+// What a successful quarantine step leaves. It keeps nothing of an earlier one but the first day.
+pub spec fn fresh_quarantine(was: Instrument, today: Date) -> Quarantine {
+  Quarantine { since: was.quarantine?.since else today, due: was.due }
+}
+
+// What a failed release leaves.
+pub spec fn with_failure(was: Quarantine, today: Date, reason: Str) -> Quarantine {
+  Quarantine { ..was, failure: ReleaseFailure { since: was.failure?.since else today, reason } }
+}
+
+// Whatever is in quarantine in the first watchlist is in the second too, since the same day.
+spec fn keeps_quarantines(first: Watchlist, second: Watchlist) -> Bool {
+  every id: Text {
+    if first.get(id)?.quarantine is some(was) { second.get(id)?.quarantine?.since == was.since }
   }
 }
 

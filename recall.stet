@@ -8,7 +8,7 @@ must only panic explicitly
 import time { Date }
 
 import ./steps { Releaser, Step, call_handler, call_releaser }
-import ./watched
+import ./watched { fresh_quarantine, may_release, with_failure }
 import ./workdays
 
 pub type Calendar = workdays.Calendar
@@ -118,6 +118,7 @@ pub fn Ladder.next_step(self, instrument: Instrument) -> NextStep? {
   }
 
   claim if instrument.is_calibrated() { result is none }
+  claim result?.action != Action.release
 
   // The ladder doesn't give up on an instrument while there's time left for its next step.
   claim if result is none and not instrument.is_calibrated() {
@@ -181,16 +182,28 @@ pub fn Ladder.run_due(self, edit watchlist: Watchlist, today: Date) -> List<Atte
       and not has_failed(job.id, job.action)
   }
 
+  // Only an instrument that's ready is released, and none is tried twice.
+  claim before call_releaser(job, _) {
+    is_ready_job(job, old watchlist, today) and not has_tried_release(job.id)
+  }
+
   // Every step is judged by the day that was given, so none runs before its delay has passed.
   claim before Ladder.run_next(_, _, _, day) { day == today }
 
   claim has_same_dates(old watchlist, watchlist)
   claim counts_only_successes(old watchlist, watchlist)
   claim adds_only_today(old watchlist, watchlist, today)
+  claim if succeeds { tracks_quarantines(old watchlist, watchlist, today) }
 
   // The run finishes its work, however many instruments and steps there are.
   claim if succeeds {
     every id: Text { @is_caught_up(watchlist, id, today) }
+  }
+
+  claim if succeeds {
+    every id: Text {
+      if @owes_release(old watchlist, id, today) { has_tried_release(id) }
+    }
   }
 
   // It doesn't pass in silence over an instrument whose delay counts from a day that hasn't come.
@@ -207,7 +220,7 @@ pub fn Ladder.run_due(self, edit watchlist: Watchlist, today: Date) -> List<Atte
   }
 
   claim if fails {
-    call_handler never called and identical(watchlist, old watchlist)
+    call_handler never called and call_releaser never called and identical(watchlist, old watchlist)
   }
 
   claim if succeeds { reports_calls(result) }
@@ -228,10 +241,25 @@ pub fn Ladder.run_due(self, edit watchlist: Watchlist, today: Date) -> List<Atte
     invariant has_same_dates(old watchlist, watchlist)
     invariant counts_only_successes(old watchlist, watchlist)
     invariant adds_only_today(old watchlist, watchlist, today)
+    invariant tracks_quarantines(old watchlist, watchlist, today)
+    invariant every other: Text {
+      ids[..at].has(other) or watchlist.get(other) == (old watchlist).get(other)
+    }
 
-    // Each success uses up a step, so this is enough to climb the whole ladder. One with no steps
-    // still needs a turn, for a release.
-    for climbed in 0..max(@steps.size, 1) {
+    invariant every call_handler(job, _) returned _ { ids[..at].has(job.id) }
+    invariant only_tried_releases_of(ids[..at])
+    invariant every other in ids[..at] {
+      if @owes_release(old watchlist, other, today) { has_tried_release(other) }
+    }
+
+    if @run_release(edit watchlist, id, today) is some(attempt) {
+      attempts.push(attempt)
+      prove @is_caught_up(watchlist, id, today)
+      continue
+    }
+
+    // Each success uses up a step, so this is enough to climb the whole ladder.
+    for climbed in 0..@steps.size {
       invariant reports_calls(attempts) and has_every_call(attempts)
       invariant every call_handler(job, _) failed _ { ids[..at].has(job.id) }
       invariant every other in ids[..at] { other == id or @is_caught_up(watchlist, other, today) }
@@ -239,10 +267,20 @@ pub fn Ladder.run_due(self, edit watchlist: Watchlist, today: Date) -> List<Atte
       invariant has_same_dates(old watchlist, watchlist)
       invariant counts_only_successes(old watchlist, watchlist)
       invariant adds_only_today(old watchlist, watchlist, today)
+      invariant tracks_quarantines(old watchlist, watchlist, today)
+      invariant every other: Text {
+        other == id or ids[..at].has(other) or watchlist.get(other) == (old watchlist).get(other)
+      }
+
+      invariant every call_handler(job, _) returned _ { job.id == id or ids[..at].has(job.id) }
+      invariant only_tried_releases_of(ids[..at]) and not @owes_release(watchlist, id, today)
+      invariant every other in ids[..at] {
+        if @owes_release(old watchlist, other, today) { has_tried_release(other) }
+      }
 
       attempt = @run_next(edit watchlist, id, today) else break
       attempts.push(attempt)
-      if attempt.outcome is :failed(_) or attempt.job.action == :release { break }
+      if attempt.outcome is :failed(_) { break }
     }
 
     prove @is_caught_up(watchlist, id, today)
@@ -258,8 +296,9 @@ pub fn Ladder.run_next(self, edit watchlist: Watchlist, id: Str, today: Date) ->
     fails FutureSuccess uses tasks {
   spec was = (old watchlist).get(id)
 
-  // A handler is called exactly when a step is due, and it's called for that step.
-  claim call_handler.calls.size <= 1
+  claim call_handler.calls.size + call_releaser.calls.size <= 1
+
+  // A step's handler is called exactly when a step is due, and it's called for that step.
   claim call_handler called == (was is some(instrument) and @is_due(instrument, today))
   claim before call_handler(job, _) {
     job.id == id
@@ -273,12 +312,24 @@ pub fn Ladder.run_next(self, edit watchlist: Watchlist, id: Str, today: Date) ->
     was is some(instrument) and is_harmless(job, instrument, today)
   }
 
+  // Unless the run is refused, the release handler is called exactly when the instrument is ready.
+  claim call_releaser called == (succeeds and @owes_release(old watchlist, id, today))
+  claim before call_releaser(job, _) { job.id == id and is_ready_job(job, old watchlist, today) }
+
+  // Whatever "ready" means, nothing is unlocked that this package would be chasing today.
+  claim before call_releaser(_, _) {
+    was is some(instrument) and instrument.quarantine is not none and not @is_due(instrument, today)
+  }
+
   claim counts_only_successes(old watchlist, watchlist)
   claim adds_only_today(old watchlist, watchlist, today)
+  claim tracks_quarantines(old watchlist, watchlist, today)
 
   // A success goes last in `done`, with today's date, so the next step's delay counts from today.
   claim every call_handler(job, _) returned _ {
-    watchlist.get(id) is some(now) and now.done.last() == Success { action: job.action, on: today }
+    job.id == id
+      and watchlist.get(id) is some(now)
+      and now.done.last() == Success { action: job.action, on: today }
   }
 
   // A step that fails is still the next one, and is still due, so the next call retries it.
@@ -289,7 +340,7 @@ pub fn Ladder.run_next(self, edit watchlist: Watchlist, id: Str, today: Date) ->
   }
 
   // The attempt that's returned, and the instrument's `failure`, say what really happened.
-  claim if call_handler never called {
+  claim if call_handler never called and call_releaser never called {
     (fails or result is none) and identical(watchlist, old watchlist)
   }
 
@@ -313,8 +364,24 @@ pub fn Ladder.run_next(self, edit watchlist: Watchlist, id: Str, today: Date) ->
         }
   }
 
+  claim every call_releaser(job, _) returned _ {
+    succeeds and result == Attempt { job, outcome: :succeeded }
+  }
+
+  claim every call_releaser(job, _) failed problem {
+    succeeds and result == Attempt { job, outcome: :failed(problem.reason) }
+  }
+
+  // A step never makes an instrument ready.
+  claim if @owes_release(watchlist, id, today) { @owes_release(old watchlist, id, today) }
+
+  claim if call_handler never called { watchlist.get(id)?.failure == was?.failure }
+
   // Unless a step succeeded, there's no more to do for this instrument in this run.
-  claim if succeeds and result is some(attempt) and attempt.outcome is :succeeded {
+  claim if succeeds
+      and result is some(attempt)
+      and attempt.outcome is :succeeded
+      and attempt.job.action != :release {
     was is some(instrument)
       and @next_step(instrument)?.action == attempt.job.action
       and has_done(watchlist, id, attempt.job.action)
@@ -334,11 +401,9 @@ pub fn Ladder.run_next(self, edit watchlist: Watchlist, id: Str, today: Date) ->
   claim has_same_dates(old watchlist, watchlist)
 
   check_clock(watchlist, id, today)
+  if @run_release(edit watchlist, id, today) is some(attempt) { return attempt }
+
   instrument = try watchlist.get(id)
-
-  // Only an overdue instrument has a step that's due, so this passes over none.
-  if instrument.is_ready(today) { return @run_release(edit watchlist, id, today) }
-
   step = try @first_undone(instrument)
   if today.is_before(try @day_of(step, instrument)) { return none }
 
@@ -356,13 +421,41 @@ pub fn Ladder.run_next(self, edit watchlist: Watchlist, id: Str, today: Date) ->
   Attempt { job, outcome }
 }
 
-// Returns none if there's no release handler, and the instrument then waits.
+// Releases an instrument if it's ready and the ladder has a release handler. Only an overdue
+// instrument has a step that's due, so one that's ready has nothing else to run.
 fn Ladder.run_release(self, edit watchlist: Watchlist, id: Str, today: Date) -> Attempt?
     uses tasks {
-  proved require watchlist.get(id) is some(instrument) and instrument.is_ready(today)
+  claim call_releaser.calls.size == if @owes_release(old watchlist, id, today) { 1 } else { 0 }
+  claim before call_releaser(job, _) { job.id == id and is_ready_job(job, old watchlist, today) }
+  claim (result is not none) == @owes_release(old watchlist, id, today)
+  claim if result is none { identical(watchlist, old watchlist) }
+  claim if result is some(attempt) {
+    attempt.job.id == id
+      and is_ready_job(attempt.job, old watchlist, today)
+      and match attempt.outcome {
+        :succeeded => has_released(id)
+        :failed(_) => has_failed_release(id)
+      }
+  }
+
+  claim every call_releaser(job, _) returned _ { result == Attempt { job, outcome: :succeeded } }
+  claim every call_releaser(job, _) failed problem {
+    result == Attempt { job, outcome: :failed(problem.reason) }
+  }
+
+  // Nothing changes but this instrument's quarantine.
+  claim tracks_quarantines(old watchlist, watchlist, today)
+  claim watched.is_same_apart_from(id, old watchlist, watchlist)
+  claim has_same_dates(old watchlist, watchlist)
+  claim watchlist.get(id)?.done == (old watchlist).get(id)?.done
+  claim watchlist.get(id)?.failure == (old watchlist).get(id)?.failure
 
   releaser = try @releaser
-  job = Job { action: :release, id, due: try watchlist.get(id)?.quarantine?.due }
+  instrument = try watchlist.get(id)
+  quarantine = try instrument.quarantine
+  if not instrument.is_ready(today) { return none }
+
+  job = Job { action: :release, id, due: quarantine.due }
   var outcome = Outcome.succeeded
   call_releaser(job, releaser) catch e { outcome = :failed(e.reason) }
   watchlist.record_release_outcome(id, today, outcome)
@@ -370,7 +463,7 @@ fn Ladder.run_release(self, edit watchlist: Watchlist, id: Str, today: Date) -> 
 }
 
 claim never uses call_handler except [Ladder.run_next]
-claim never uses call_releaser except [Ladder.run_next]
+claim never uses call_releaser except [Ladder.run_due, Ladder.run_next]
 
 spec fn Ladder.is_first_undone(self, at: Int, instrument: Instrument) -> Bool {
   0 <= at < @steps.size
@@ -463,20 +556,76 @@ spec fn has_failed(id: Str, action: Action) -> Bool {
   any call_handler(job, _) failed _ { job.id == id and job.action == action }
 }
 
+spec fn Ladder.owes_release(self, watchlist: Watchlist, id: Str, today: Date) -> Bool {
+  @releaser is not none and watchlist.get(id) is some(instrument) and may_release(instrument, today)
+}
+
+// The job is the release of an instrument that's ready, for the due date of its latest quarantine.
+spec fn is_ready_job(job: Job, watchlist: Watchlist, today: Date) -> Bool {
+  job.action == :release
+    and watchlist.get(job.id) is some(instrument)
+    and may_release(instrument, today)
+    and instrument.quarantine?.due == job.due
+}
+
+// A quarantine changes if its step succeeds or its release is tried, and in no other way.
+spec fn tracks_quarantines(earlier: Watchlist, later: Watchlist, today: Date) -> Bool {
+  (every id: Text {
+    later.get(id)?.quarantine == earlier.get(id)?.quarantine
+      or has_succeeded(id, :quarantine)
+      or has_tried_release(id)
+  })
+    and (every call_handler(job, _) returned _ {
+      if job.action == :quarantine {
+        earlier.get(job.id) is some(was)
+          and later.get(job.id)?.quarantine == fresh_quarantine(was, today)
+      }
+    })
+    and (every call_releaser(job, _) returned _ { later.get(job.id)?.quarantine is none })
+    and every call_releaser(job, _) failed problem {
+      earlier.get(job.id)?.quarantine is some(was)
+        and later.get(job.id)?.quarantine == with_failure(was, today, problem.reason)
+    }
+}
+
+spec fn only_tried_releases_of(ids: [Text]) -> Bool {
+  (every call_releaser(job, _) returned _ { ids.has(job.id) })
+    and every call_releaser(job, _) failed _ { ids.has(job.id) }
+}
+
+spec fn has_released(id: Str) -> Bool {
+  any call_releaser(job, _) returned _ { job.id == id }
+}
+
+spec fn has_failed_release(id: Str) -> Bool {
+  any call_releaser(job, _) failed _ { job.id == id }
+}
+
+spec fn has_tried_release(id: Str) -> Bool { has_released(id) or has_failed_release(id) }
+
 // There are as many attempts as calls of handlers, and each says how such a call ended.
 spec fn reports_calls(attempts: [Attempt]) -> Bool {
-  attempts.size == call_handler.calls.size and every attempt in attempts {
-    match attempt.outcome {
-      :succeeded => has_succeeded(attempt.job.id, attempt.job.action)
-      :failed(_) => has_failed(attempt.job.id, attempt.job.action)
+  attempts.size == call_handler.calls.size + call_releaser.calls.size
+    and every attempt in attempts {
+      match attempt.outcome {
+        :succeeded if attempt.job.action == :release => has_released(attempt.job.id)
+        :failed(_) if attempt.job.action == :release => has_failed_release(attempt.job.id)
+        :succeeded => has_succeeded(attempt.job.id, attempt.job.action)
+        :failed(_) => has_failed(attempt.job.id, attempt.job.action)
+      }
     }
-  }
 }
 
 // No call of a handler is left out of the attempts, and each is there with its own job and reason.
 spec fn has_every_call(attempts: [Attempt]) -> Bool {
   (every call_handler(job, _) returned _ { attempts.has(Attempt { job, outcome: :succeeded }) })
-    and every call_handler(job, _) failed problem {
+    and (every call_releaser(job, _) returned _ {
+      attempts.has(Attempt { job, outcome: :succeeded })
+    })
+    and (every call_handler(job, _) failed problem {
+      attempts.has(Attempt { job, outcome: :failed(problem.reason) })
+    })
+    and every call_releaser(job, _) failed problem {
       attempts.has(Attempt { job, outcome: :failed(problem.reason) })
     }
 }

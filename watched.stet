@@ -142,6 +142,13 @@ pub type Watchlist { entries: Map<Text, Entry>, next_arrival: Int }
   // Nor does one forget a due date that a calibration may still have to settle.
   claim every method except [remove] { keeps_due_dates(old self, self) }
 
+  // A quarantine ends only by a release or removal, and begins only with a step.
+  claim every method except [remove, record_release, record_release_outcome] {
+    keeps_quarantines(old self, self)
+  }
+
+  claim every method except [record_outcome] { keeps_quarantines(self, old self) }
+
 // A program saves this between runs. Handlers can't be saved, so it builds its Ladder anew each
 // time.
 pub Watchlist is Json { is_saved = true }
@@ -213,6 +220,9 @@ pub fn Watchlist.watch(edit self, id: Str, due: Date) fails WatchError {
 
   // The calibration outlives the due date, or a stale one wouldn't be refused afterward.
   claim @get(id)?.last_calibration == (old self).get(id)?.last_calibration
+
+  // So does the quarantine, just as it was.
+  claim @get(id)?.quarantine == (old self).get(id)?.quarantine
 
   // The only date that joins those it has had is the one that's given.
   claim every date: Date {
@@ -297,6 +307,11 @@ pub fn Watchlist.record_calibration(edit self, id: Str, on: Date, due: Date) fai
     }
   }
 
+  // It counts toward a release whatever its date, and changes nothing else about a quarantine.
+  claim if succeeds and (old self).get(id)?.quarantine is some(was) {
+    @get(id)?.quarantine == Quarantine { ..was, is_recalibrated: true }
+  }
+
   claim @get(id)?.due == (old self).get(id)?.due
   claim @get(id)?.done == (old self).get(id)?.done
   claim is_same_apart_from(id, old self, self)
@@ -350,6 +365,14 @@ internal fn Watchlist.record_outcome(
     and now.replaced_dues == was.replaced_dues
     and now.done
       == if outcome is :succeeded { was.done + [Success { action, on: today }] } else { was.done }
+
+  claim (old self).get(id) is some(was)
+    and @get(id)?.quarantine
+      == if action == :quarantine and outcome is :succeeded {
+        fresh_quarantine(was, today)
+      } else {
+        was.quarantine
+      }
 
   claim @get(id)?.failure == match outcome {
     :succeeded => none
