@@ -43,11 +43,20 @@ fn main() -> u8 {
     ladder.add_step(:notify_owner, delay: 0, write_letter)
     ladder.add_step(:copy_manager, delay: 3, write_letter)
     ladder.add_step(:quarantine, delay: 5, job => Console.print("Quarantining {job.id}"))
+    ladder.add_release_handler(job => Console.print("Releasing {job.id}"))
     ladder.run_due(edit watchlist, today)
   })
 
   io.save("watchlist.json", json.encode(watchlist))
   for attempt in attempts { Console.print("{attempt.job.id} {attempt.job.action} {attempt.outcome}") }
+  for row in watchlist.quarantined(today) {
+    readiness = if row.is_ready { "ready" } else { "not ready" }
+    Console.print("{row.id} has been in quarantine since {row.since}, and is {readiness} for release")
+    if row.failure is some(failure) {
+      Console.print("  Its release has failed since {failure.since}: {failure.reason}")
+    }
+  }
+
   0
 }
 ```

@@ -45,5 +45,29 @@ for name in last_calibration instruments due done replaced_dues on settled_due s
   expect_refused "$save" $name
 done
 
+# One instrument is ready. The other's release failed, and it has become overdue again since.
+locked='{"keeps_quarantines":true,"instruments":{
+  "a":{"due":"2020-03-16","last_calibration":{"on":"2020-04-01","settled_due":"2020-03-16"},
+    "quarantine":{"since":"2020-03-27","due":"2020-03-16","is_recalibrated":true}},
+  "b":{"due":"2021-04-01","last_calibration":{"on":"2020-04-01","settled_due":"2020-03-16"},
+    "quarantine":{"since":"2020-03-27","due":"2020-03-16","is_recalibrated":true,
+      "failure":{"since":"2020-04-02","reason":"offline"}}}}}'
+
+list="b has been in quarantine since 2020-03-27, and is not ready for release
+  Its release has failed since 2020-04-02: offline"
+
+echo "$locked" >watchlist.json
+./job >output 2>&1 || fail "the job refused a save with quarantines"
+[ "$(cat output)" = "Releasing a
+a release succeeded
+b notify_owner succeeded
+$list" ] || fail "the job should release a, chase b and list b"
+./job >output 2>&1 || fail "the job refused its own save with a quarantine"
+[ "$(cat output)" = "$list" ] || fail "a second run should only list b"
+
+for name in keeps_quarantines quarantine is_recalibrated; do
+  expect_refused "$locked" $name
+done
+
 old_save='{"instruments":{"a":{"due":"2027-03-15","done":[],"last_calibration":{"on":"2027-03-10","settled_due":"2027-03-15"}},"b":{"due":"2027-03-15","done":[{"action":"notify_owner","on":"2027-03-16"}]}}}'
 expect_refused "$old_save" last_calibration last_calibraton

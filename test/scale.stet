@@ -35,6 +35,7 @@ fn main() {
     var ladder = Ladder.new(Calendar.new())
     ladder.add_step(:notify_owner, 0, _ => {})
     ladder.add_step(:quarantine, 1, _ => {})
+    ladder.add_release_handler(_ => {})
 
     var watchlist = Watchlist.new()
     time_each("watch", ids, id => watchlist.watch(id, march(1)))
@@ -53,6 +54,16 @@ fn main() {
     )
     time_each("a new due date", ids, id => watchlist.watch(id, march(30)))
     time_once("a restart", () => watchlist = json.decode_saved<Watchlist>(json.encode(watchlist)))
+    time_once("quarantined", () => {
+      if watchlist.quarantined(march(5)).size != ids.size { panic("a quarantine was lost") }
+    })
+
+    half = ids.size / 2
+    time_each("record_release", ids[..half], id => watchlist.record_release(id, march(5)))
+    time_once("run_due's releases", () => {
+      if ladder.run_due(edit watchlist, march(5)).size != half { panic("a release was missed") }
+    })
+
     time_each("remove and watch again", ids, id => {
       watchlist.remove(id)
       watchlist.watch(id, march(1))
