@@ -30,6 +30,7 @@
 - If the ladder is changed, an instrument goes on from the first step that it hasn't done, even one that was added before steps that it has. That step's delay counts from the instrument's latest success. If a failing step is dropped, its `failure` stays until the next attempt, calibration or due date.
 - A ladder with a release handler releases whatever is ready, even if it has no quarantine step, or no steps at all.
 - A failed release is kept apart from a step's `failure`, so a calibration or a new due date doesn't clear it.
-- An instrument that's released by hand is quarantined again if it becomes overdue and a new ladder reaches that step. That quarantine has a new first day.
+- A released instrument is quarantined again if a ladder reaches that step again. That quarantine has a new first day. If it's for the same due date, as when that was changed and changed back, its release has the same `Job` as before.
+- A calibration that's dated in the future holds up a release until that day, but staff can release the instrument by hand.
 - `ids` and `run_due` take the instruments in the order that they were watched, even after a restart. One that's removed and watched again goes last.
 - A saved watchlist can't be read if it has a quarantine with no notice before it, the same step done twice, steps whose days go backward, a step that succeeded on or before the due date, or a release as a step.

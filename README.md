@@ -1,6 +1,6 @@
 # recall
 
-A Stet package that chases instruments which are past their calibration due date. You list the steps of a recall ladder, such as notifying the owner, copying the manager and quarantining the instrument, each with a handler and a delay in lab working days. The package runs the steps that are due, retries those that fail, and stops when a calibration is recorded.
+A Stet package that chases instruments which are past their calibration due date. You list the steps of a recall ladder, such as notifying the owner, copying the manager and quarantining the instrument, each with a handler and a delay in lab working days. The package runs the steps that are due, retries those that fail, and stops when a calibration is recorded. It lists the instruments that are in quarantine, and releases each once it's calibrated.
 
 ## Using it
 
@@ -68,12 +68,15 @@ demo/main.stet plays out two weeks, with a closure, a retry and a calibration. T
 | `Calendar.new(closures)`, `declare_closure(day)` | Makes Monday to Friday the working days, apart from these dates. A ladder's is `ladder.calendar`. |
 | `calendar.add_working_days(start, n)` | Counts the start and not the result, so Friday + 1 and Saturday + 0 are both Monday. |
 | `ladder.add_step(action, delay, handler)` | Adds `:notify_owner`, `:copy_manager`, `:quarantine` or your own `:custom("name")`. |
-| `ladder.run_due(edit watchlist, today)` | Runs every step that's due, and returns each attempt with its outcome. |
-| `ladder.run_next(edit watchlist, id, today)` | Runs at most one step, for one instrument. |
+| `ladder.add_release_handler(handler)` | Adds the handler that unlocks an instrument. A second is refused. |
+| `ladder.run_due(edit watchlist, today)` | Runs every step that's due and every release that's ready, and returns each attempt with its outcome. |
+| `ladder.run_next(edit watchlist, id, today)` | Runs at most one step or release, for one instrument. |
 | `ladder.next_step(instrument)` | Says which step is next and on what day, without running it. |
 | `watchlist.watch(id, due)` | Adds an instrument, or gives it its next due date. |
 | `watchlist.record_calibration(id, on, due)` | Settles that due date, which stops the instrument's ladder until it's given its next one. |
-| `watchlist.get(id)`, `ids()`, `remove(id)` | Reads, lists and forgets instruments. Each has its `due`, `done`, `failure`, `last_calibration` and the `replaced_dues` that aren't settled yet. |
+| `watchlist.record_release(id, on)` | Records that staff released an instrument by hand. |
+| `watchlist.quarantined(day)` | Lists the instruments now in quarantine, in the order of `ids`. Each row has its `id`, its first day as `since`, whether it `is_ready` on that day, and any `failure` of its release. |
+| `watchlist.get(id)`, `ids()`, `remove(id)` | Reads, lists and forgets instruments. Each has its `due`, `done`, `failure`, `last_calibration`, `quarantine` and the `replaced_dues` that aren't settled yet. |
 
 Steps run in order. A delay counts from the day that the step before succeeded, and the first counts from the day after the due date. A step that fails holds up that instrument's later steps, and is retried on the next run.
 
@@ -83,43 +86,62 @@ The due date that you name is believed, however long before it the calibration w
 
 **A calibration also settles earlier due dates:** each one that the instrument has had since it was watched, if it's before the one that the calibration is for. `watch` refuses a settled date, and any on or before a calibration, so a stale register row can't bring one back. Nothing else is settled, since a lab may shorten an interval or return to a later date that it withdrew. So a stale row with such a later date, or with a date that the package was never given, does start a ladder. A save that has no `replaced_dues` opens with no replaced dates known.
 
+**An instrument is in quarantine** from the day that its quarantine step succeeds, until it's released or removed. A new due date, a calibration, a changed ladder or a restart doesn't end that, and if the step succeeds again, it keeps its first day. It's *ready* for release on a day when all of these hold:
+
+- A calibration has been recorded since its quarantine step last succeeded. It may be dated before that, as certificates arrive late.
+- Its latest calibration is dated that day or earlier.
+- It isn't overdue. It's overdue when the day is after its due date, and no calibration has settled that date.
+
+**Every run releases the instruments that are ready,** with no delay, even on a closed day. With no release handler, they wait. The `Job` has the action `:release`, which `add_step` refuses, and the due date for which the quarantine step last succeeded, so it's the same on every retry. If the handler fails, the instrument stays in quarantine, and each later run tries again while it's ready. The list has the first day of failure and the latest reason, until it's released or its quarantine step succeeds again.
+
+**A release by hand** needs no calibration, calls no handler and leaves the ladder's progress alone. It fails with `:unknown_instrument`, then `:not_in_quarantine`, and then `:overdue` if the instrument is overdue on the day that you give. So to grant an extension, `watch` the new due date first.
+
+**The list can't have a quarantine that's been forgotten:**
+
+- Removing an instrument forgets its quarantine without releasing it, so it stays locked in your register.
+- In a save from before quarantines were kept, an instrument with a quarantine among its done steps is in quarantine from that step's day. It counts as calibrated since then only if its current due date is settled. If it had already been given another due date, the save has forgotten the quarantine, which stays unknown. Nor does such a save know what staff have unlocked, so check the list once against your register.
+
 **A run is refused if the clock has gone back.** If any instrument that isn't calibrated has a step that succeeded after `today`, `run_due` fails with `FutureSuccess`, calls no handler and changes nothing. The error has the first such instrument, and the day of its latest success. `run_next` does the same, but looks only at its own instrument. To recover:
 
 - If this run's date is wrong, mend the clock and run again.
-- If an earlier run's was, start the named instrument's ladder again: `watch` it with 9999-12-31, and then with its real due date. Repeat that until the run is accepted. Removing it and watching it again also works, but forgets its calibrations and settled dates.
-- The wrong run's handlers did run, so withdraw any notice or quarantine that shouldn't have happened. The new ladder's `Job`s are the same as that run's, so clear those from any handler that skips repeats.
+- If an earlier run's was, start the named instrument's ladder again: `watch` it with 9999-12-31, and then with its real due date. Repeat that until the run is accepted. Removing it and watching it again also works, but forgets its calibrations, settled dates and quarantine.
+- The wrong run's handlers did run, so withdraw any notice or quarantine that shouldn't have happened. To take such a quarantine off the list, call `record_release` while the instrument is due on 9999-12-31. The new ladder's `Job`s are the same as that run's, so clear those from any handler that skips repeats.
 
-**Saving is your job.** Read a save with `json.decode_saved`, since `json.decode` skips a misspelled name, and so can lose a calibration. If the program crashes or a handler panics before you've saved the watchlist, the steps since the last save run again. So make handlers safe to repeat, with the `Job` as an idempotency key. In a long run, call `run_next` in a loop to save and to record calibrations between steps. Let only one process at a time work on a saved watchlist.
+**Saving is your job.** Read a save with `json.decode_saved`, since `json.decode` skips a misspelled name, and so can lose a calibration. If the program crashes or a handler panics before you've saved the watchlist, the steps and releases since the last save run again. So make handlers safe to repeat, with the `Job` as an idempotency key. In a long run, call `run_next` in a loop to save and to record calibrations between steps. Let only one process at a time work on a saved watchlist.
 
 ## What's proved
 
 - Adding n working days gives a working day, with exactly n working days from the start up to it. It gives none only if that would be after the year 9999.
 - The quarantine handler is never called until the owner's notice has succeeded, for that instrument and that due date.
-- Recording a calibration marks the instrument as calibrated, no run undoes that, and no handler is called for it until `watch` gives it another due date.
+- Recording a calibration marks the instrument as calibrated, no run undoes that, and no step's handler is called for it until `watch` gives it another due date.
 - `watch` keeps the last calibration. It refuses exactly the due dates that a calibration was for, the earlier ones that the instrument had had by then, and those on or before a calibration, until the instrument is removed. A calibration is refused exactly if the id is unknown, it's no newer than the last or it isn't for the current due date, with the first of those errors that fits.
 - A calibration never stops the ladder of a later due date than the one that it's for, unless that date is on or before the day of the calibration.
 - A step becomes done when its handler succeeds, and no run marks one done in any other way. The success is recorded on the day of that run, and the next step's delay counts from it. If the handler fails, the same step is still due.
-- `run_next` calls a handler exactly when a step is due, and never for a step that's done. A step is due once the instrument is overdue, the steps before it are done and the delay that it was added with has passed. The attempt that's returned, and the instrument's `failure`, say how that call ended.
+- `run_next` calls a step's handler exactly when a step is due, and never for a step that's done. A step is due once the instrument is overdue, the steps before it are done and the delay that it was added with has passed. The attempt that's returned, and the instrument's `failure`, say how that call ended.
 - `run_due` finishes its work, however many instruments and steps there are. When it returns, any step that's still due was tried in that run and failed, so every run retries a failed step that's due. It runs no step early and tries none twice. It returns one attempt for each call of a handler, with that call's job, whether it succeeded and why it failed.
+- A quarantine begins only when the quarantine step succeeds. It keeps its first day, and ends only by a successful release, a release by hand or removal. So once released, an instrument isn't released again until that step succeeds again.
+- The release handler is only called for an instrument that's ready, with the due date of its latest quarantine. Every run that isn't refused calls it exactly once for each of its instruments that's ready. A success ends the quarantine, and a failure is kept with its first day and latest reason. A release is never the next step.
+- A release by hand is refused exactly if the id is unknown, the instrument isn't in quarantine or it's overdue on that day, with the first of those errors that fits. Otherwise it ends the quarantine, and changes nothing else.
+- The quarantine list has just the instruments that are in quarantine, each with its first day, whether it's ready and its failure.
 - A run is refused exactly when one of its instruments isn't calibrated and has a step that succeeded after `today`. The error has the first of them in the order of `ids`, and the day of its latest success.
-- A refused run calls no handler. It leaves the watchlist as it was, and so does a refused `watch`, `record_calibration` or `remove`.
+- A refused run calls no handler. It leaves the watchlist as it was, and so does a refused `watch`, `record_calibration`, `record_release` or `remove`.
 
 The proofs stop here:
 
-- They follow a step as far as the one line that calls its handler. They assume that a handler returns or fails, and doesn't run a ladder itself.
-- They're about the watchlist that you pass in. A step can run again if you load an older save, change the due date and change it back, or remove the instrument and watch it again.
-- They trust the dates that you give, including `today` and the due date that a calibration names. A clock that's ahead is only noticed by a later run.
+- They follow a step or a release as far as the one line that calls its handler. They assume that a handler returns or fails, and doesn't run a ladder itself.
+- They're about the watchlist that you pass in. A step can run again if you load an older save, change the due date and change it back, or remove the instrument and watch it again. A release can run again if you load an older save.
+- They trust the dates that you give, including `today`, the day of a release by hand and the due date that a calibration names. A clock that's ahead is only noticed by a later run.
 
 ## What's checked at run time
 
-A saved watchlist is refused as it's read if it has a quarantine with no notice before it, the same step done twice, steps whose days go backward, or a step that succeeded on or before the due date. It's proved that the package never makes such a history. A forged one that keeps these rules is believed.
+A saved watchlist is refused as it's read if it has a quarantine with no notice before it, the same step done twice, steps whose days go backward, a step that succeeded on or before the due date, or a release as a step. It's proved that the package never makes such a history. A forged one that keeps these rules is believed.
 
 ## What's only tested
 
-- That each step calls the handler that it was added with, and that the handler's failure is passed on.
-- The order of `ids`, and of the attempts that `run_due` returns.
-- That a watchlist reads back as it was saved, and that an older save still opens.
+- That each step calls the handler that it was added with, that a release calls the first release handler, and that the handler's failure is passed on.
+- The order of `ids`, of the quarantine list, and of the attempts that `run_due` returns.
+- That a watchlist reads back as it was saved, and that an older save still opens, with its quarantines.
 - That the job above refuses a save with a name that it doesn't know, runs no step and leaves the file as it is.
 - That each call stays quick with 300,000 instruments.
 
-The tests also compare the ladder with a simple model, over generated months of closures, failures and calibrations, and compare the refused due dates with a plain list of calibrations and due dates.
+The tests also compare the ladder with a simple model, over generated months of closures, failures, calibrations and releases, and compare the refused due dates with a plain list of calibrations and due dates.

@@ -128,6 +128,19 @@ test "a release by hand leaves the ladder's progress, and a later quarantine has
   expect watchlist.quarantined(april(5)) == [Quarantined { ..held("a"), since: april(5) }]
 }
 
+// This is the way to recover that README.md gives.
+test "a quarantine from a run with a wrong clock can be taken off the list" {
+  var watchlist = watching(["a"], march(15))
+  _ = run(edit watchlist, ["2072-03-16", "2072-04-16", "2072-05-16"].map(day => date(day)))
+  expect watchlist.quarantined(march(17)).map(row => row.since) == [date("2072-05-16")]
+
+  watchlist.watch("a", date("9999-12-31"))
+  watchlist.record_release("a", march(17))
+  watchlist.watch("a", march(15))
+  expect watchlist.quarantined(march(17)) == []
+  expect run(edit watchlist, [march(17)]) == ["a notify_owner 2027-03-15 succeeded"]
+}
+
 fn released(id: Str) -> Attempt {
   Attempt { job: Job { action: :release, id, due: march(15) }, outcome: :succeeded }
 }
