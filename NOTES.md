@@ -1,14 +1,14 @@
 # Notes
 
 ## Open questions
-- Should a release by hand be refused if it's dated before the quarantine? The ticket only asks whether the instrument is overdue on the day that's given, so today it's accepted. An instrument that was due on 03-15 and quarantined on 03-26 can be released "on 03-10" with no calibration or extension, and its finished ladder won't quarantine it again.
+- Should a deadline quarantine an instrument whose owner's notice hasn't succeeded? The ticket has it overtake any earlier step, but SPEC.md and rule 2 forbid that, so today it waits for the notice. Until then the ladder runs, and reports its next step, as if it had no deadline. So a dead owner's mailbox still keeps an instrument in use past the deadline.
 
 ## Rules that must always hold
 1. Adding n working days to a date gives a working day, with exactly n working days between the start and the result. The start is counted and the result isn't, so Friday + 1 and Saturday + 0 are Monday, and Saturday + 1 is Tuesday.
-2. An instrument is never quarantined before its owner's notice has succeeded.
+2. An instrument is never quarantined before its owner's notice has succeeded, even past the deadline.
 3. Once a calibration is recorded, no later step runs for that instrument until a new ladder begins. That's exactly when `watch` accepts a due date for it that isn't settled, or it's removed and watched again.
-4. A step whose handler fails is retried, and never counts as done until its handler succeeds. It holds up that instrument's later steps, so quarantine waits for a manager's copy that keeps failing.
-5. Nobody is chased early: no step runs until the instrument is overdue and the step's delay has passed. A delay counts from the instrument's latest success, and the first step's from the day after the due date.
+4. A step whose handler fails is retried, and never counts as done until its handler succeeds. It holds up that instrument's later steps, so quarantine waits for a manager's copy that keeps failing, unless the deadline has come (rule 15).
+5. Nobody is chased early: no step runs until the instrument is overdue and the step's delay has passed. A delay counts from the instrument's latest success, and the first step's from the day after the due date. Only a deadline cuts a delay short, and only the quarantine's.
 6. A step that has succeeded doesn't run again until a new ladder begins. That's exactly when `watch` accepts a due date other than the instrument's current one, even one that it had before, or it's removed and watched again. Giving the current date again begins nothing.
 7. A calibration never stops the ladder of a later due date than the one that it's for, unless that date is on or before the day of the calibration.
 8. A due date that a calibration has settled is never chased again, unless the instrument is removed. It can't be reused, however many calibrations later, so the lab has to choose another day.
@@ -18,6 +18,10 @@
 12. A quarantine begins when the quarantine step succeeds, and ends only by a successful release, a release by hand or removal.
 13. Once released, an instrument isn't released again until its quarantine step succeeds again, even after a restart.
 14. Every run calls the release handler once for each of its instruments that's ready. A release isn't a step, so rules 3 to 6 don't apply to it.
+15. On and after the deadline's day, a run takes the quarantine step first, if the notice has succeeded and the quarantine step hasn't since the ladder began. While it fails, it holds up the other steps. The deadline is counted like the first step's delay, and does nothing on a ladder with no quarantine step.
+16. A deadline changes no run before its day.
+17. A step that's overtaken isn't lost, and isn't done until its handler succeeds. The ladder goes on from the first step that it hasn't done.
+18. An instrument that's quarantined for its current due date can't be released by hand on a day before that step succeeded.
 
 ## Other rules
 - Instrument ids are compared exactly, so `Scale` isn't `scale`. Recording a calibration for an id that isn't watched fails, and so does removing it.
@@ -28,6 +32,9 @@
 - Working days only set a step's first possible day. From then on it runs whenever the ladder is run, even on a weekend or a closure, and so may a quarantine.
 - A new ladder starts from the first step, so the owner gets a new notice before any quarantine. If the due date was changed and changed back, its steps have the same `Job`s as before.
 - If the ladder is changed, an instrument goes on from the first step that it hasn't done, even one that was added before steps that it has. That step's delay counts from the instrument's latest success. If a failing step is dropped, its `failure` stays until the next attempt, calibration or due date.
+- A deadline doesn't hurry the notice, or a step before it. If the notice succeeds on or after the deadline's day, `run_due` quarantines the instrument in the same run.
+- An instrument has one `failure`, which is its latest attempt's. So a quarantine that overtakes a failing step clears or replaces that step's, and if the step fails again, its `since` starts again.
+- A due date that's changed and changed back forgets the day that its quarantine step succeeded. A release by hand is then refused if it's dated before the first day in quarantine, or on or before that due date.
 - A ladder with a release handler releases whatever is ready, even if it has no quarantine step, or no steps at all.
 - A failed release is kept apart from a step's `failure`, so a calibration or a new due date doesn't clear it.
 - A released instrument is quarantined again if a ladder reaches that step again. That quarantine has a new first day. If it's for the same due date, as when that was changed and changed back, its release has the same `Job` as before.
