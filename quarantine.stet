@@ -28,8 +28,22 @@ pub fn Instrument.is_ready(self, day: Date) -> Bool {
     and not @is_overdue(day)
 }
 
+// The day that the quarantine step succeeded for the current due date, if it has. A date that was
+// changed and changed back has lost its done steps, so then this is the earliest that it could be.
+fn Instrument.earliest_release(self) -> Date? {
+  claim every day: Date {
+    precedes_quarantine(self, day) == (result is some(earliest) and day.is_before(earliest))
+  }
+
+  if @done.first_where(success => success.action == :quarantine) is some(step) { return step.on }
+  quarantine = try @quarantine
+  if quarantine.due != @due { return none }
+  max(quarantine.since, try @due.plus_days(1))
+}
+
 // Records that staff released an instrument by hand, such as after granting an extension. That
-// needs no calibration, and leaves the ladder's progress alone.
+// needs no calibration, and leaves the ladder's progress alone. It refuses a day before the
+// quarantine, or an overdue instrument could leave the list with no step left to chase it.
 pub fn Watchlist.record_release(edit self, id: Str, on: Date) fails WatchError {
   claim match (old self).get(id) {
     none => fails :unknown_instrument(named) and named == id
@@ -37,9 +51,20 @@ pub fn Watchlist.record_release(edit self, id: Str, on: Date) fails WatchError {
       fails :not_in_quarantine(named) and named == id
     } else if is_past_due(was, on) {
       fails :overdue(named, due) and named == id and due == was.due
+    } else if precedes_quarantine(was, on) {
+      fails :before_quarantine(named, earliest)
+        and named == id
+        and on < earliest
+        and not precedes_quarantine(was, earliest)
     } else {
       succeeds and @get(id) == Instrument { ..was, quarantine: none }
     }
+  }
+
+  // Whatever day is given, an instrument whose ladder is past quarantine needs a calibration or
+  // another due date to leave the list.
+  claim if succeeds and (old self).get(id) is some(was) and was.has_done(:quarantine) {
+    is_settled(was.last_calibration, was.due)
   }
 
   claim if fails { identical(self, old self) }
@@ -49,6 +74,10 @@ pub fn Watchlist.record_release(edit self, id: Str, on: Date) fails WatchError {
   edit instrument = entry.instrument
   if instrument.quarantine is none { fail :not_in_quarantine(id) }
   if instrument.is_overdue(on) { fail :overdue(id, instrument.due) }
+  if instrument.earliest_release() is some(earliest) and on.is_before(earliest) {
+    fail :before_quarantine(id, earliest)
+  }
+
   instrument.quarantine = none
 }
 
@@ -114,11 +143,24 @@ fn Instrument.recover_quarantine(edit self) {
   }
 }
 
-// The claims use these two and not the code's own tests, so that a slip there can't change them
+// The claims use these three and not the code's own tests, so that a slip there can't change them
 // too.
 spec fn is_past_due(instrument: Instrument, day: Date) -> Bool {
   day.day_number() > instrument.due.day_number()
     and not is_settled(instrument.last_calibration, instrument.due)
+}
+
+// The day is known to be before the quarantine step's success for the current due date. No step
+// succeeds before the first day after its due date.
+spec fn precedes_quarantine(instrument: Instrument, day: Date) -> Bool {
+  if instrument.has_done(:quarantine) {
+    any success in instrument.done { success.action == :quarantine and day < success.on }
+  } else {
+    instrument.quarantine is some(quarantine)
+      and quarantine.due == instrument.due
+      and quarantine.due.plus_days(1) is some(first_overdue)
+      and (day < quarantine.since or day < first_overdue)
+  }
 }
 
 pub spec fn may_release(instrument: Instrument, day: Date) -> Bool {

@@ -118,6 +118,7 @@ pub type WatchError =
   | wrong_due_date(id: Text, current: Date)
   | not_in_quarantine(Text)
   | overdue(id: Text, due: Date)
+  | before_quarantine(id: Text, earliest: Date)
 
 WatchError is Shown {
   fn text(self) -> Text {
@@ -128,6 +129,8 @@ WatchError is Shown {
         "{id} is due on {current}, but the calibration isn't for that date"
       :not_in_quarantine(id) => "{id} isn't in quarantine"
       :overdue(id, due) => "{id} can't be released, as it was due on {due} and is overdue"
+      :before_quarantine(id, earliest) =>
+        "{id} can't be released before {earliest}, as it hadn't been quarantined for its due date"
     }
   }
 }

@@ -185,3 +185,6 @@ expect "{WatchError.not_in_quarantine("oven")}" == "oven isn't in quarantine"
 
 expect "{WatchError.overdue("oven", march(9))}"
   == "oven can't be released, as it was due on 2027-03-09 and is overdue"
+
+expect "{WatchError.before_quarantine("oven", march(9))}"
+  == "oven can't be released before 2027-03-09, as it hadn't been quarantined for its due date"

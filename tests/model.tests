@@ -174,6 +174,13 @@ fn apply(event: Event, today: Int, edit watchlist: Watchlist, edit model: List<M
         expect watchlist.record_release(name.name, on) fails :not_in_quarantine(..)
       } else if modeled.is_overdue(today + shift) {
         expect watchlist.record_release(name.name, on) fails :overdue(..)
+      } else if modeled.quarantines().last() is some((day, due))
+          and due == modeled.due
+          and today + shift < day {
+        expect watchlist.record_release(name.name, on) fails :before_quarantine(
+          name.name,
+          date_of(day),
+        )
       } else {
         watchlist.record_release(name.name, on)
         modeled.history.clear()

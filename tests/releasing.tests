@@ -128,6 +128,48 @@ test "a release by hand leaves the ladder's progress, and a later quarantine has
   expect watchlist.quarantined(april(5)) == [Quarantined { ..held("a"), since: april(5) }]
 }
 
+test "a release by hand can't be dated before the quarantine" {
+  var watchlist = in_quarantine(["a"])
+  expect watchlist.record_release("a", march(each(10, 15))) fails :before_quarantine("a", march(26))
+  expect watchlist.record_release("a", march(20)) fails :overdue("a", march(15))
+  expect watchlist.quarantined(march(29)) == [held("a")]
+
+  watchlist.watch("a", april(30))
+  watchlist.record_release("a", march(29))
+  expect watchlist.quarantined(march(29)) == []
+}
+
+// The first quarantine is on the 26th of March, and the second is on the 13th of May.
+fn quarantined_twice() -> Watchlist {
+  var watchlist = in_quarantine(["a"])
+  watchlist.watch("a", april(30))
+  _ = run(edit watchlist, [may(3), may(6), may(13)])
+  watchlist
+}
+
+test "a release by hand is judged by the current due date's quarantine, and not by the first" {
+  var watchlist = restarted(quarantined_twice())
+  expect watchlist.record_release("a", april(1)) fails :before_quarantine("a", may(13))
+
+  watchlist.record_calibration("a", may(14), due: april(30))
+  expect watchlist.record_release("a", may(12)) fails :before_quarantine("a", may(13))
+  watchlist.record_release("a", may(13))
+  expect watchlist.record_release("a", may(12)) fails :not_in_quarantine("a")
+}
+
+test "changing the due date and changing it back doesn't let a release be backdated" {
+  var once = in_quarantine(["a"])
+  for due in [may(31), march(15)] { once.watch("a", due) }
+  expect once.record_release("a", march(10)) fails :before_quarantine("a", march(26))
+  once.record_calibration("a", march(24), due: march(15))
+  expect once.record_release("a", march(25)) fails :before_quarantine("a", march(26))
+  once.record_release("a", march(26))
+
+  var twice = quarantined_twice()
+  for due in [may(31), april(30)] { twice.watch("a", due) }
+  expect twice.record_release("a", april(each(1, 30))) fails :before_quarantine("a", may(1))
+}
+
 // This is the way to recover that README.md gives.
 test "a quarantine from a run with a wrong clock can be taken off the list" {
   var watchlist = watching(["a"], march(15))
