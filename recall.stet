@@ -32,7 +32,7 @@ pub type Watchlist = watched.Watchlist
 
 // A step's day is worked out each time that it's needed, so a closure that's declared on `calendar`
 // also moves the steps that are already waiting.
-pub type Ladder { pub calendar: Calendar, steps: List<Step>, releaser: Releaser? }
+pub type Ladder { pub calendar: Calendar, steps: List<Step>, releaser: Releaser?, deadline: Size? }
   claim every step in @steps { step.action != :release }
   claim every at, step in @steps {
     if step.action == :quarantine { @steps[..at].any(earlier => earlier.action == :notify_owner) }
@@ -63,7 +63,7 @@ pub fn Ladder.new(take calendar: Calendar) -> Ladder {
   claim identical(result.calendar, old calendar) and result.steps.is_empty()
   claim result.releaser is none
 
-  Ladder { calendar, steps: [], releaser: none }
+  Ladder { calendar, steps: [], releaser: none, deadline: none }
 }
 
 // Adds a step after the others. Its delay is in working days, and counts from the day that the step
@@ -100,6 +100,10 @@ pub fn Ladder.add_release_handler(edit self, take handler: Handler) fails Ladder
   if @releaser is not none { fail :repeated_release_handler }
   @releaser = Releaser.new(handler)
 }
+
+// Sets the number of working days after which quarantine overtakes any step but the owner's notice.
+// Like the first step's delay, it counts from the first day that the instrument is overdue.
+pub fn Ladder.set_deadline(edit self, working_days: Size) { @deadline = working_days }
 
 // A step, and the first day on which it may run.
 pub data NextStep { action: Action, on: Date }
@@ -140,6 +144,26 @@ fn Ladder.first_undone(self, instrument: Instrument) -> read Step? {
 fn Ladder.day_of(self, step: Step, instrument: Instrument) -> Date? {
   start = instrument.done.last()?.on else try instrument.due.plus_days(1)
   @calendar.add_working_days(start, step.delay)
+}
+
+// The day from which an instrument's quarantine step goes first. It's none if that step isn't still
+// to come. It's also none until the owner's notice has succeeded, since no deadline overtakes that.
+fn Ladder.deadline_day(self, instrument: Instrument) -> Date? {
+  deadline = try @deadline
+  if not @has_step(:quarantine) or instrument.has_done(:quarantine) { return none }
+  if instrument.is_calibrated() or not instrument.has_done(:notify_owner) { return none }
+  @calendar.add_working_days(try instrument.due.plus_days(1), deadline)
+}
+
+// The step that a run takes today, if any.
+fn Ladder.due_step(self, instrument: Instrument, today: Date) -> read Step? {
+  if @deadline_day(instrument) is some(day) and not today.is_before(day) {
+    return @steps.first_where(step => step.action == :quarantine)
+  }
+
+  step = try @first_undone(instrument)
+  if today.is_before(try @day_of(step, instrument)) { return none }
+  step
 }
 
 // A run is refused with this if an instrument that isn't calibrated has a step that succeeded after
@@ -404,9 +428,7 @@ pub fn Ladder.run_next(self, edit watchlist: Watchlist, id: Str, today: Date) ->
   if @run_release(edit watchlist, id, today) is some(attempt) { return attempt }
 
   instrument = try watchlist.get(id)
-  step = try @first_undone(instrument)
-  if today.is_before(try @day_of(step, instrument)) { return none }
-
+  step = try @due_step(instrument, today)
   job = Job { action: step.action, id, due: instrument.due }
   var outcome = Outcome.succeeded
   call_handler(job, step) catch e { outcome = :failed(e.reason) }

@@ -1,0 +1,170 @@
+import recall { Action, Calendar, Failure, Ladder, Quarantined, Watchlist }
+import runs
+import time { Date }
+
+import ../dates { april, march, may }
+import ./lab {
+  Lab, WorkingLab, copy_manager, notify, quarantine, releasing_ladder, restarted, watching,
+}
+
+with Lab = WorkingLab {}
+
+fn with_deadline(deadline: Size, delays: [Size; 3] = [0, 3, 5]) -> Ladder {
+  var ladder = releasing_ladder(delays)
+  ladder.set_deadline(deadline)
+  ladder
+}
+
+// Runs the ladder on this day, and returns a line for each attempt.
+fn run(ladder: Ladder, edit watchlist: Watchlist, day: Date) -> List<Text> {
+  ladder.run_due(edit watchlist, day).map(it => "{it.job.id} {it.job.action} {it.outcome}")
+}
+
+// These instruments were due on the 15th of March, and got their notices on the 16th.
+fn notified(ladder: Ladder, ids: [Str] = ["a"]) -> Watchlist {
+  var watchlist = watching(ids, march(15))
+  expect run(ladder, edit watchlist, march(16)) == ids.map(id => "{id} notify_owner succeeded")
+  watchlist
+}
+
+test "quarantine overtakes a failing step on the deadline's day, and that step isn't lost" {
+  for _ in 0..2 { Lab.copy_manager.answer_next(:down) }
+  runs.keeping(() => {
+    ladder = with_deadline(10)
+    var watchlist = notified(ladder)
+    for day in [march(19), march(29)] {
+      expect run(ladder, edit watchlist, day) == ["a copy_manager failed: no manager"]
+    }
+
+    expect run(ladder, edit watchlist, march(30)) == ["a quarantine succeeded"]
+    expect watchlist.quarantined(march(30))
+      == [Quarantined { id: "a", since: march(30), is_ready: false }]
+
+    watchlist = restarted(watchlist)
+    expect watchlist.get("a")?.has_done(:copy_manager) == false
+    expect watchlist.get("a")?.failure is none
+    expect run(ladder, edit watchlist, april(1)) == []
+    expect run(ladder, edit watchlist, april(2)) == ["a copy_manager succeeded"]
+  })
+}
+
+test "a deadline that's set again is replaced, and a ladder that's on time doesn't notice it" {
+  runs.keeping(() => {
+    var ladder = with_deadline(2)
+    ladder.set_deadline(10)
+    var watchlist = notified(ladder)
+    expect run(ladder, edit watchlist, march(18)) == []
+    expect run(ladder, edit watchlist, march(19)) == ["a copy_manager succeeded"]
+    expect run(ladder, edit watchlist, march(26)) == ["a quarantine succeeded"]
+    expect run(ladder, edit watchlist, march(30)) == []
+  })
+}
+
+test "a deadline cuts the quarantine's own delay short, and a closure moves it" {
+  runs.keeping(() => {
+    var ladder = with_deadline(6)
+    var watchlist = notified(ladder)
+    expect run(ladder, edit watchlist, march(19)) == ["a copy_manager succeeded"]
+    ladder.calendar.declare_closure(march(22))
+    expect run(ladder, edit watchlist, march(24)) == []
+    expect run(ladder, edit watchlist, march(25)) == ["a quarantine succeeded"]
+  })
+}
+
+test "quarantine wins a tie, holds up the other step while it fails, and is retried alone" {
+  Lab.quarantine.answer_next(:down)
+  runs.keeping(() => {
+    ladder = with_deadline(3)
+    var watchlist = notified(ladder)
+    expect run(ladder, edit watchlist, march(19)) == ["a quarantine failed: no register"]
+    expect watchlist.get("a")?.failure
+      == Failure { action: :quarantine, since: march(19), reason: "no register" }
+    expect ladder.run_next(edit watchlist, "a", march(20))?.job.action == Action.quarantine
+    expect watchlist.quarantined(march(20)).map(row => row.since) == [march(20)]
+  })
+
+  expect Lab.copy_manager never called
+}
+
+test "a calibration or a new due date escapes the deadline, and a calibration stops what it overtook" {
+  runs.keeping(() => {
+    ladder = with_deadline(10)
+    var watchlist = notified(ladder, ["a", "b", "c"])
+    watchlist.record_calibration("b", march(29), due: march(15))
+    watchlist.watch("c", april(30))
+    expect run(ladder, edit watchlist, march(30)) == ["a quarantine succeeded"]
+
+    watchlist.record_calibration("a", march(31), due: march(15))
+    expect run(ladder, edit watchlist, march(31)) == ["a release succeeded"]
+    expect run(ladder, edit watchlist, april(2)) == []
+  })
+}
+
+test "a deadline does nothing until the ladder has a quarantine step" {
+  runs.keeping(() => {
+    var ladder = Ladder.new(Calendar.new())
+    ladder.set_deadline(1)
+    ladder.add_step(:notify_owner, 0, notify)
+    ladder.add_step(:copy_manager, 3, copy_manager)
+    var watchlist = notified(ladder)
+    expect run(ladder, edit watchlist, march(17)) == []
+
+    ladder.add_step(:quarantine, 5, quarantine)
+    expect run(ladder, edit watchlist, march(17)) == ["a quarantine succeeded"]
+  })
+}
+
+test "a deadline waits for a failing notice, and quarantines in the run where that succeeds" {
+  for _ in 0..2 { Lab.notify.answer_next(:down) }
+  runs.keeping(() => {
+    ladder = with_deadline(10)
+    var watchlist = watching(["a"], march(15))
+    for day in [march(16), march(30)] {
+      expect run(ladder, edit watchlist, day) == ["a notify_owner failed: no mail"]
+    }
+
+    expect run(ladder, edit watchlist, march(31))
+      == ["a notify_owner succeeded", "a quarantine succeeded"]
+  })
+
+  expect before Lab.quarantine(id) { Lab.notify(id) returned :ok }
+}
+
+test "a deadline doesn't hurry the notice, or a step before it" {
+  runs.keeping(() => {
+    var ladder = Ladder.new(Calendar.new())
+    ladder.add_step(:copy_manager, 1, copy_manager)
+    ladder.add_step(:notify_owner, 2, notify)
+    ladder.add_step(:quarantine, 5, quarantine)
+    ladder.set_deadline(0)
+    var watchlist = watching(["a"], march(15))
+    expect run(ladder, edit watchlist, march(16)) == []
+    expect run(ladder, edit watchlist, march(17)) == ["a copy_manager succeeded"]
+    expect run(ladder, edit watchlist, march(18)) == []
+    expect run(ladder, edit watchlist, march(19))
+      == ["a notify_owner succeeded", "a quarantine succeeded"]
+  })
+}
+
+test "one run goes on to the overtaken steps that have no delay, and then to the later ones" {
+  runs.keeping(() => {
+    var ladder = with_deadline(0, [0, 0, 5])
+    ladder.add_step(:custom("audit"), 0, _ => {})
+    var watchlist = watching(["a"], march(15))
+    expect run(ladder, edit watchlist, march(15)) == []
+    expect ladder.run_due(edit watchlist, march(16)).map(it => it.job.action)
+      == [:notify_owner, :quarantine, :copy_manager, :custom("audit")]
+  })
+}
+
+test "each due date has its own deadline, even for an instrument that's still in quarantine" {
+  runs.keeping(() => {
+    ladder = with_deadline(2)
+    var watchlist = notified(ladder)
+    expect run(ladder, edit watchlist, march(18)) == ["a quarantine succeeded"]
+    watchlist.watch("a", april(30))
+    expect run(ladder, edit watchlist, may(3)) == ["a notify_owner succeeded"]
+    expect run(ladder, edit watchlist, may(4)) == []
+    expect run(ladder, edit watchlist, may(5)) == ["a quarantine succeeded"]
+  })
+}
