@@ -108,9 +108,18 @@ pub fn Ladder.set_deadline(edit self, working_days: Size) { @deadline = working_
 // A step, and the first day on which it may run.
 pub data NextStep { action: Action, on: Date }
 
-// Returns the first step that hasn't succeeded. It's none if the instrument is calibrated, if every
-// step is done, or if the step's day would be after the year 9999.
+// Returns the first step that hasn't succeeded, or quarantine on the deadline's day if that's no
+// later. It's none if the instrument is calibrated, if every step is done, or if the day would be
+// after the year 9999. A run from the deadline on takes quarantine first, whichever this returns.
 pub fn Ladder.next_step(self, instrument: Instrument) -> NextStep? {
+  in_turn = @next_in_turn(instrument)
+  day = @deadline_day(instrument) else return in_turn
+  if in_turn is some(next) and next.on.is_before(day) { return next }
+  NextStep { action: :quarantine, on: day }
+}
+
+// The step that would be next if the ladder had no deadline.
+fn Ladder.next_in_turn(self, instrument: Instrument) -> NextStep? {
   // No step is skipped, and each waits for exactly its own delay.
   claim if result is some(next) {
     @calendar.is_working_day(next.on) and any at, step in @steps {

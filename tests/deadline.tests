@@ -1,8 +1,8 @@
-import recall { Action, Calendar, Failure, Ladder, Quarantined, Watchlist }
+import recall { Action, Calendar, Failure, Ladder, NextStep, Quarantined, Watchlist }
 import runs
 import time { Date }
 
-import ../dates { april, march, may }
+import ../dates { april, date, march, may }
 import ./lab {
   Lab, WorkingLab, copy_manager, notify, quarantine, releasing_ladder, restarted, watching,
 }
@@ -18,6 +18,10 @@ fn with_deadline(deadline: Size, delays: [Size; 3] = [0, 3, 5]) -> Ladder {
 // Runs the ladder on this day, and returns a line for each attempt.
 fn run(ladder: Ladder, edit watchlist: Watchlist, day: Date) -> List<Text> {
   ladder.run_due(edit watchlist, day).map(it => "{it.job.id} {it.job.action} {it.outcome}")
+}
+
+fn next_step(ladder: Ladder, watchlist: Watchlist) -> NextStep? {
+  ladder.next_step(watchlist.get("a") else panic("a isn't watched"))
 }
 
 // These instruments were due on the 15th of March, and got their notices on the 16th.
@@ -43,8 +47,10 @@ test "quarantine overtakes a failing step on the deadline's day, and that step i
     watchlist = restarted(watchlist)
     expect watchlist.get("a")?.has_done(:copy_manager) == false
     expect watchlist.get("a")?.failure is none
+    expect next_step(ladder, watchlist) == NextStep { action: :copy_manager, on: april(2) }
     expect run(ladder, edit watchlist, april(1)) == []
     expect run(ladder, edit watchlist, april(2)) == ["a copy_manager succeeded"]
+    expect next_step(ladder, watchlist) is none
   })
 }
 
@@ -55,6 +61,7 @@ test "a deadline that's set again is replaced, and a ladder that's on time doesn
     var watchlist = notified(ladder)
     expect run(ladder, edit watchlist, march(18)) == []
     expect run(ladder, edit watchlist, march(19)) == ["a copy_manager succeeded"]
+    expect next_step(ladder, watchlist) == NextStep { action: :quarantine, on: march(26) }
     expect run(ladder, edit watchlist, march(26)) == ["a quarantine succeeded"]
     expect run(ladder, edit watchlist, march(30)) == []
   })
@@ -65,7 +72,9 @@ test "a deadline cuts the quarantine's own delay short, and a closure moves it" 
     var ladder = with_deadline(6)
     var watchlist = notified(ladder)
     expect run(ladder, edit watchlist, march(19)) == ["a copy_manager succeeded"]
+    expect next_step(ladder, watchlist) == NextStep { action: :quarantine, on: march(24) }
     ladder.calendar.declare_closure(march(22))
+    expect next_step(ladder, watchlist) == NextStep { action: :quarantine, on: march(25) }
     expect run(ladder, edit watchlist, march(24)) == []
     expect run(ladder, edit watchlist, march(25)) == ["a quarantine succeeded"]
   })
@@ -76,11 +85,13 @@ test "quarantine wins a tie, holds up the other step while it fails, and is retr
   runs.keeping(() => {
     ladder = with_deadline(3)
     var watchlist = notified(ladder)
+    expect next_step(ladder, watchlist) == NextStep { action: :quarantine, on: march(19) }
     expect run(ladder, edit watchlist, march(19)) == ["a quarantine failed: no register"]
     expect watchlist.get("a")?.failure
       == Failure { action: :quarantine, since: march(19), reason: "no register" }
     expect ladder.run_next(edit watchlist, "a", march(20))?.job.action == Action.quarantine
     expect watchlist.quarantined(march(20)).map(row => row.since) == [march(20)]
+    expect next_step(ladder, watchlist) == NextStep { action: :copy_manager, on: march(25) }
   })
 
   expect Lab.copy_manager never called
@@ -92,9 +103,11 @@ test "a calibration or a new due date escapes the deadline, and a calibration st
     var watchlist = notified(ladder, ["a", "b", "c"])
     watchlist.record_calibration("b", march(29), due: march(15))
     watchlist.watch("c", april(30))
+    expect next_step(ladder, watchlist) == NextStep { action: :copy_manager, on: march(19) }
     expect run(ladder, edit watchlist, march(30)) == ["a quarantine succeeded"]
 
     watchlist.record_calibration("a", march(31), due: march(15))
+    expect next_step(ladder, watchlist) is none
     expect run(ladder, edit watchlist, march(31)) == ["a release succeeded"]
     expect run(ladder, edit watchlist, april(2)) == []
   })
@@ -108,6 +121,7 @@ test "a deadline does nothing until the ladder has a quarantine step" {
     ladder.add_step(:copy_manager, 3, copy_manager)
     var watchlist = notified(ladder)
     expect run(ladder, edit watchlist, march(17)) == []
+    expect next_step(ladder, watchlist) == NextStep { action: :copy_manager, on: march(19) }
 
     ladder.add_step(:quarantine, 5, quarantine)
     expect run(ladder, edit watchlist, march(17)) == ["a quarantine succeeded"]
@@ -138,8 +152,10 @@ test "a deadline doesn't hurry the notice, or a step before it" {
     ladder.add_step(:quarantine, 5, quarantine)
     ladder.set_deadline(0)
     var watchlist = watching(["a"], march(15))
+    expect next_step(ladder, watchlist) == NextStep { action: :copy_manager, on: march(17) }
     expect run(ladder, edit watchlist, march(16)) == []
     expect run(ladder, edit watchlist, march(17)) == ["a copy_manager succeeded"]
+    expect next_step(ladder, watchlist) == NextStep { action: :notify_owner, on: march(19) }
     expect run(ladder, edit watchlist, march(18)) == []
     expect run(ladder, edit watchlist, march(19))
       == ["a notify_owner succeeded", "a quarantine succeeded"]
@@ -166,5 +182,29 @@ test "each due date has its own deadline, even for an instrument that's still in
     expect run(ladder, edit watchlist, may(3)) == ["a notify_owner succeeded"]
     expect run(ladder, edit watchlist, may(4)) == []
     expect run(ladder, edit watchlist, may(5)) == ["a quarantine succeeded"]
+  })
+}
+
+test "a notice that succeeds late leaves quarantine as the next step, on the deadline's day" {
+  runs.keeping(() => {
+    ladder = with_deadline(0)
+    var watchlist = watching(["a"], march(15))
+    expect next_step(ladder, watchlist) == NextStep { action: :notify_owner, on: march(16) }
+    expect ladder.run_next(edit watchlist, "a", march(22))?.job.action == Action.notify_owner
+    expect next_step(ladder, watchlist) == NextStep { action: :quarantine, on: march(16) }
+  })
+}
+
+test "of the deadline and a step's day, one that's after the year 9999 gives way to the other" {
+  runs.keeping(() => {
+    var ladder = with_deadline(10, [0, 100, 5])
+    var watchlist = watching(["a"], date("9999-12-01"))
+    expect run(ladder, edit watchlist, date("9999-12-02")) == ["a notify_owner succeeded"]
+    expect next_step(ladder, watchlist) == NextStep { action: :quarantine, on: date("9999-12-16") }
+
+    ladder = with_deadline(100)
+    expect next_step(ladder, watchlist)
+      == NextStep { action: :copy_manager, on: date("9999-12-07") }
+    expect run(ladder, edit watchlist, date("9999-12-31")) == ["a copy_manager succeeded"]
   })
 }
