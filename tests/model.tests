@@ -11,6 +11,7 @@ import ./lab { Lab, releasing_ladder, restarted, watching }
 type Name = scale | oven
 type Stage = Int where 0 <= it <= 3
 type Delay = Int where 0 <= it <= 3
+type Deadline = Int where 0 <= it <= 10
 type Lead = Int where 1 <= it <= 4
 type Shift = Int where -3 <= it <= 3
 
@@ -28,13 +29,15 @@ type Days = List<Day> where it.size <= 30
 
 const actions: List<Action> = [:notify_owner, :copy_manager, :quarantine]
 
-// Days are numbered from the 1st of March. `waited` counts the working days since the delay began.
+// Days are numbered from the 1st of March. `waited` counts the working days since the delay began,
+// and `overdue_for` counts those since the due date.
 type Modeled {
   due: Int,
   replaced: List<Int> = [],
   settled: List<Int> = [],
-  stage: Int = 0,
+  done: List<Stage> = [],
   waited: Int = 0,
+  overdue_for: Int = 0,
   calibrated_on: Int? = none,
   history: List<Happening> = [],
 }
@@ -107,18 +110,24 @@ fn Modeled.run(
   edit self,
   today: Int,
   delays: [Size; 3],
+  deadline: Size?,
   is_working: Bool,
   failing: [Stage],
 ) -> List<(Action, Int, Bool)> {
   var tried = List<(Action, Int, Bool)>()
-  while @is_overdue(today) and @stage < 3 {
-    // Today counts as a working day that has been reached, though it hasn't passed yet.
-    if @waited + (if is_working { 1 } else { 0 }) <= delays[@stage] { break }
-    has_failed = failing.has(@stage)
-    tried.push((actions[@stage], @due, not has_failed))
+
+  // Today counts as a working day that has been reached, though it hasn't passed yet.
+  reached = if is_working { 1 } else { 0 }
+  is_past_deadline = deadline is some(allowed) and @overdue_for + reached > allowed
+  while @is_overdue(today) and @done.size < 3 {
+    is_forced = is_past_deadline and @done.has(0) and not @done.has(2)
+    stage: Stage = if is_forced or @done.has(1) { 2 } else if @done.has(0) { 1 } else { 0 }
+    if not is_forced and @waited + reached <= delays[stage] { break }
+    has_failed = failing.has(stage)
+    tried.push((actions[stage], @due, not has_failed))
     if has_failed { break }
-    if @stage == 2 { @history.push(:quarantined(today, @due)) }
-    @stage += 1
+    if stage == 2 { @history.push(:quarantined(today, @due)) }
+    @done.push(stage)
     @waited = 0
   }
 
@@ -164,7 +173,7 @@ fn apply(event: Event, today: Int, edit watchlist: Watchlist, edit model: List<M
       watchlist.watch(name.name, date)
       if due != modeled.due {
         replaced = modeled.replaced + [modeled.due]
-        modeled = Modeled { ..modeled, due, replaced, stage: 0, waited: 0 }
+        modeled = Modeled { ..modeled, due, replaced, done: [], waited: 0, overdue_for: 0 }
       }
     }
     :release_by_hand(name, shift) => {
@@ -190,9 +199,10 @@ fn apply(event: Event, today: Int, edit watchlist: Watchlist, edit model: List<M
   }
 }
 
-fn compare_with_model(delays: [Size; 3], days: [Day]) {
+fn compare_with_model(delays: [Size; 3], deadline: Size?, days: [Day]) {
   closures = march(1).through(march(31)).filter(date => days[date.day - 1].is_closed)
-  ladder = releasing_ladder(delays, closures)
+  var ladder = releasing_ladder(delays, closures)
+  if deadline is some(allowed) { ladder.set_deadline(allowed) }
   var watchlist = watching(["scale", "oven"], march(1))
   var model: List<Modeled> = [Modeled { due: 1 }, Modeled { due: 1 }]
   for at, day in days {
@@ -205,12 +215,15 @@ fn compare_with_model(delays: [Size; 3], days: [Day]) {
     for name in Name.all {
       edit modeled = model[Int(name)]
       if is_run {
-        for (action, due, is_ok) in modeled.run(today, delays, is_working, day.failing) {
+        for (action, due, is_ok) in modeled.run(today, delays, deadline, is_working, day.failing) {
           expected.push((name.name, action, date_of(due), is_ok))
         }
       }
 
-      if is_working and today > modeled.due { modeled.waited += 1 }
+      if is_working and today > modeled.due {
+        modeled.waited += 1
+        modeled.overdue_for += 1
+      }
     }
 
     if not is_run { continue }
@@ -231,7 +244,7 @@ with Lab = FlakyLab {}
 test "the ladder agrees with a model that counts down" (delays: [Delay; 3], days: Days) {
   // Quiet days follow, so that every ladder that isn't stopped has time to climb.
   quiet = List.filled(31 - days.size, Day { is_closed: false, failing: [], event: none })
-  runs.keeping(() => compare_with_model([delays[0], delays[1], delays[2]], days + quiet))
+  runs.keeping(() => compare_with_model([delays[0], delays[1], delays[2]], none, days + quiet))
   expect before Lab.quarantine(id) { Lab.notify(id) returned :ok }
 }
 
@@ -240,6 +253,16 @@ type Month = [Day; 30]
 // A month that's full of events, and no delays, take instruments in and out of quarantine often.
 test "releases agree with a model that reads each instrument's history" (days: Month) {
   quiet = Day { is_closed: false, failing: [], event: none }
-  runs.keeping(() => compare_with_model([0, 0, 0], [quiet] + days))
+  runs.keeping(() => compare_with_model([0, 0, 0], none, [quiet] + days))
   expect before Lab.release(id) { Lab.quarantine(id) returned :ok }
+}
+
+test "a ladder with a deadline agrees with the model" (
+  delays: [Delay; 3],
+  deadline: Deadline,
+  days: Days,
+) {
+  quiet = List.filled(31 - days.size, Day { is_closed: false, failing: [], event: none })
+  runs.keeping(() => compare_with_model([delays[0], delays[1], delays[2]], deadline, days + quiet))
+  expect before Lab.quarantine(id) { Lab.notify(id) returned :ok }
 }
