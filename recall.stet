@@ -61,7 +61,7 @@ LadderError is Shown {
 // A ladder keeps its handlers, so it has to be made and used inside `runs.keeping`.
 pub fn Ladder.new(take calendar: Calendar) -> Ladder {
   claim identical(result.calendar, old calendar) and result.steps.is_empty()
-  claim result.releaser is none
+  claim result.releaser is none and result.deadline is none
 
   Ladder { calendar, steps: [], releaser: none, deadline: none }
 }
@@ -80,6 +80,7 @@ pub fn Ladder.add_step(edit self, take action: Action, delay: Size, take handler
     == if succeeds { before + [(action, delay)] } else { before }
   claim identical(@calendar, old @calendar)
   claim (@releaser is none) == (old @releaser is none)
+  claim @deadline == old @deadline
 
   if action == :release { fail :release_as_step }
   if @has_step(action) { fail :repeated_step(action) }
@@ -96,6 +97,7 @@ pub fn Ladder.add_release_handler(edit self, take handler: Handler) fails Ladder
   claim @steps.map(step => (step.action, step.delay))
     == (old @steps).map(step => (step.action, step.delay))
   claim identical(@calendar, old @calendar)
+  claim @deadline == old @deadline
 
   if @releaser is not none { fail :repeated_release_handler }
   @releaser = Releaser.new(handler)
@@ -103,7 +105,15 @@ pub fn Ladder.add_release_handler(edit self, take handler: Handler) fails Ladder
 
 // Sets the number of working days after which quarantine overtakes any step but the owner's notice.
 // Like the first step's delay, it counts from the first day that the instrument is overdue.
-pub fn Ladder.set_deadline(edit self, working_days: Size) { @deadline = working_days }
+pub fn Ladder.set_deadline(edit self, working_days: Size) {
+  claim @deadline == working_days
+  claim @steps.map(step => (step.action, step.delay))
+    == (old @steps).map(step => (step.action, step.delay))
+  claim identical(@calendar, old @calendar)
+  claim (@releaser is none) == (old @releaser is none)
+
+  @deadline = working_days
+}
 
 // A step, and the first day on which it may run.
 pub data NextStep { action: Action, on: Date }
@@ -112,6 +122,22 @@ pub data NextStep { action: Action, on: Date }
 // later. It's none if the instrument is calibrated, if every step is done, or if the day would be
 // after the year 9999. A run from the deadline on takes quarantine first, whichever this returns.
 pub fn Ladder.next_step(self, instrument: Instrument) -> NextStep? {
+  claim if @deadline_day(instrument) is some(day)
+      and not (@next_in_turn(instrument) is some(next)
+        and next.on.day_number() < day.day_number()) {
+    result == NextStep { action: :quarantine, on: day }
+  } else {
+    result == @next_in_turn(instrument)
+  }
+
+  claim if instrument.is_calibrated() { result is none }
+  claim result?.action != Action.release
+
+  // It never names a quarantine that has happened, or one that has to wait for the notice.
+  claim if result?.action == Action.quarantine {
+    instrument.has_done(:notify_owner) and not instrument.has_done(:quarantine)
+  }
+
   in_turn = @next_in_turn(instrument)
   day = @deadline_day(instrument) else return in_turn
   if in_turn is some(next) and next.on.is_before(day) { return next }
@@ -158,6 +184,20 @@ fn Ladder.day_of(self, step: Step, instrument: Instrument) -> Date? {
 // The day from which an instrument's quarantine step goes first. It's none if that step isn't still
 // to come. It's also none until the owner's notice has succeeded, since no deadline overtakes that.
 fn Ladder.deadline_day(self, instrument: Instrument) -> Date? {
+  spec first_overdue = instrument.due.day_number() + 1
+
+  claim if result is some(day) {
+    @awaits_deadline(instrument)
+      and @calendar.is_working_day(day)
+      and first_overdue <= day.day_number()
+      and @deadline is some(allowed)
+      and @calendar.working_days_in(first_overdue, day.day_number()) == allowed
+  }
+
+  claim if result is none and @awaits_deadline(instrument) and @deadline is some(allowed) {
+    @calendar.working_days_in(first_overdue, workdays.last_day + 1) <= allowed
+  }
+
   deadline = try @deadline
   if not @has_step(:quarantine) or instrument.has_done(:quarantine) { return none }
   if instrument.is_calibrated() or not instrument.has_done(:notify_owner) { return none }
@@ -233,6 +273,15 @@ pub fn Ladder.run_due(self, edit watchlist: Watchlist, today: Date) -> List<Atte
     every id: Text { @is_caught_up(watchlist, id, today) }
   }
 
+  // Nothing but its own failure keeps an instrument out of quarantine once the deadline has come.
+  claim if succeeds {
+    every id: Text {
+      if watchlist.get(id) is some(instrument) and @is_past_deadline(instrument, today) {
+        has_failed(id, :quarantine)
+      }
+    }
+  }
+
   claim if succeeds {
     every id: Text {
       if @owes_release(old watchlist, id, today) { has_tried_release(id) }
@@ -296,7 +345,7 @@ pub fn Ladder.run_due(self, edit watchlist: Watchlist, today: Date) -> List<Atte
       invariant reports_calls(attempts) and has_every_call(attempts)
       invariant every call_handler(job, _) failed _ { ids[..at].has(job.id) }
       invariant every other in ids[..at] { other == id or @is_caught_up(watchlist, other, today) }
-      invariant every step in @steps[..climbed] { has_done(watchlist, id, step.action) }
+      invariant @has_climbed(watchlist, id, climbed)
       invariant has_same_dates(old watchlist, watchlist)
       invariant counts_only_successes(old watchlist, watchlist)
       invariant adds_only_today(old watchlist, watchlist, today)
@@ -331,13 +380,30 @@ pub fn Ladder.run_next(self, edit watchlist: Watchlist, id: Str, today: Date) ->
 
   claim call_handler.calls.size + call_releaser.calls.size <= 1
 
-  // A step's handler is called exactly when a step is due, and it's called for that step.
-  claim call_handler called == (was is some(instrument) and @is_due(instrument, today))
+  // Unless the run is refused, a step's handler is called exactly when a step is due, and it's
+  // called for that step.
+  claim call_handler called == (succeeds and was is some(instrument) and @is_due(instrument, today))
   claim before call_handler(job, _) {
     job.id == id
       and was is some(instrument)
       and job.due == instrument.due
-      and @next_step(instrument)?.action == job.action
+      and @due_action(instrument, today) == job.action
+  }
+
+  // Before the deadline's day, a run takes just the step that it would take with no deadline.
+  claim if was is some(instrument) and not @is_past_deadline(instrument, today) {
+    call_handler called == (@due_in_turn(instrument, today) is not none)
+  }
+
+  // However that day is found, no step goes early or out of turn but a quarantine, and only once
+  // the instrument has had all the working days that the deadline allows.
+  claim before call_handler(job, _) {
+    was is some(instrument)
+      and (@due_in_turn(instrument, today) == job.action
+        or (job.action == :quarantine
+          and @deadline is some(allowed)
+          and @calendar.working_days_in(instrument.due.day_number() + 1, today.day_number())
+            >= allowed))
   }
 
   // Whatever `next_step` says, no handler is called when that would do harm.
@@ -370,6 +436,7 @@ pub fn Ladder.run_next(self, edit watchlist: Watchlist, id: Str, today: Date) ->
     was is some(earlier)
       and watchlist.get(id) is some(later)
       and @next_step(later) == @next_step(earlier)
+      and @due_action(later, today) == @due_action(earlier, today)
   }
 
   // The attempt that's returned, and the instrument's `failure`, say what really happened.
@@ -416,10 +483,10 @@ pub fn Ladder.run_next(self, edit watchlist: Watchlist, id: Str, today: Date) ->
       and attempt.outcome is :succeeded
       and attempt.job.action != :release {
     was is some(instrument)
-      and @next_step(instrument)?.action == attempt.job.action
+      and @due_action(instrument, today) == attempt.job.action
       and has_done(watchlist, id, attempt.job.action)
   } else {
-    @is_caught_up(watchlist, id, today)
+    fails or @is_caught_up(watchlist, id, today)
   }
 
   // It's refused exactly if its own instrument is stalled, and it never leaves one that wasn't so.
@@ -506,12 +573,47 @@ spec fn Ladder.is_due(self, instrument: Instrument, today: Date) -> Bool {
   @next_step(instrument) is some(next) and not today.is_before(next.on)
 }
 
+// The instrument's quarantine step is still to come, and a deadline may bring it forward.
+spec fn Ladder.awaits_deadline(self, instrument: Instrument) -> Bool {
+  (any step in @steps { step.action == :quarantine })
+    and not instrument.is_calibrated()
+    and instrument.has_done(:notify_owner)
+    and not instrument.has_done(:quarantine)
+}
+
+spec fn Ladder.is_past_deadline(self, instrument: Instrument, today: Date) -> Bool {
+  @deadline_day(instrument) is some(day) and day.day_number() <= today.day_number()
+}
+
+// The step that would be due if the ladder had no deadline.
+spec fn Ladder.due_in_turn(self, instrument: Instrument, today: Date) -> Action? {
+  if @next_in_turn(instrument) is some(next) and not today.is_before(next.on) {
+    next.action
+  } else {
+    none
+  }
+}
+
+spec fn Ladder.due_action(self, instrument: Instrument, today: Date) -> Action? {
+  if @is_past_deadline(instrument, today) { :quarantine } else { @due_in_turn(instrument, today) }
+}
+
+// At least this many steps are done. They're the first ones, unless a quarantine has overtaken one.
+spec fn Ladder.has_climbed(self, watchlist: Watchlist, id: Str, count: Int) -> Bool {
+  every at, step in @steps {
+    if at < count {
+      has_done(watchlist, id, step.action)
+        or (at == count - 1 and any later, other in @steps {
+          count <= later and other.action == :quarantine and has_done(watchlist, id, :quarantine)
+        })
+    }
+  }
+}
+
 // Either no step is due for this instrument, or the one that's due has just been tried and failed.
 spec fn Ladder.is_caught_up(self, watchlist: Watchlist, id: Str, today: Date) -> Bool {
-  if watchlist.get(id) is some(instrument)
-      and @next_step(instrument) is some(next)
-      and not today.is_before(next.on) {
-    has_failed(id, next.action)
+  if watchlist.get(id) is some(instrument) and @due_action(instrument, today) is some(action) {
+    has_failed(id, action)
   }
 }
 

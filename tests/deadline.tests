@@ -1,4 +1,4 @@
-import recall { Action, Calendar, Failure, Ladder, NextStep, Quarantined, Watchlist }
+import recall { Action, Calendar, Failure, FutureSuccess, Ladder, NextStep, Quarantined, Watchlist }
 import runs
 import time { Date }
 
@@ -207,4 +207,17 @@ test "of the deadline and a step's day, one that's after the year 9999 gives way
       == NextStep { action: :copy_manager, on: date("9999-12-07") }
     expect run(ladder, edit watchlist, date("9999-12-31")) == ["a copy_manager succeeded"]
   })
+}
+
+test "a run whose clock has gone back is refused, even if it's past the deadline" {
+  runs.keeping(() => {
+    ladder = with_deadline(0)
+    var watchlist = watching(["a"], march(15))
+    _ = ladder.run_next(edit watchlist, "a", march(22))
+    stalled = FutureSuccess { id: "a", on: march(22) }
+    expect ladder.run_due(edit watchlist, march(19)) fails stalled
+    expect ladder.run_next(edit watchlist, "a", march(19)) fails stalled
+  })
+
+  expect Lab.quarantine never called
 }
