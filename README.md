@@ -43,6 +43,7 @@ fn main() -> u8 {
     ladder.add_step(:notify_owner, delay: 0, write_letter)
     ladder.add_step(:copy_manager, delay: 3, write_letter)
     ladder.add_step(:quarantine, delay: 5, job => Console.print("Quarantining {job.id}"))
+    ladder.set_deadline(10)
     ladder.add_release_handler(job => Console.print("Releasing {job.id}"))
     ladder.run_due(edit watchlist, today)
   })

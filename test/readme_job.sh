@@ -36,34 +36,54 @@ save='{"instruments":{
 
 echo "$save" >watchlist.json
 ./job >output 2>&1 || fail "the job refused a good save"
-[ "$(cat output)" = "b copy_manager succeeded" ] || fail "the job should only copy b's manager"
-[ "$(ls letters)" = b-copy_manager.txt ] || fail "the job should only write to b's manager"
+
+# The clock may have passed midnight, so the day of that run is read from its save.
+today=$(sed 's/.*"action":"quarantine","on":"\([^"]*\)".*/\1/' watchlist.json)
+[ "$(cat output)" = "Quarantining b
+b quarantine succeeded
+b has been in quarantine since $today, and is not ready for release" ] || fail "the job should only quarantine b, which is past the deadline"
+[ -z "$(ls letters)" ] || fail "the copy to b's manager should wait for its delay"
 ./job >output 2>&1 || fail "the job refused its own save"
+
+# Once that quarantine is old enough, the step that it overtook is due.
+sed "s/$today/2020-03-31/g" watchlist.json >aged.json
+mv aged.json watchlist.json
+./job >output 2>&1 || fail "the job refused a save with an overtaken step"
+[ "$(cat output)" = "b copy_manager succeeded
+b has been in quarantine since 2020-03-31, and is not ready for release" ] || fail "the job should only copy b's manager"
+[ "$(ls letters)" = b-copy_manager.txt ] || fail "the job should only write to b's manager"
 
 for name in last_calibration instruments due done replaced_dues on settled_due settled_earlier \
   action failure since reason; do
   expect_refused "$save" $name
 done
 
-# One instrument is ready. The other's release failed, and it has become overdue again since.
+# a is ready, and the releases of b and c have failed. b has become overdue again since, and is past
+# the deadline. c has a later calibration, which is dated in the future.
 locked='{"keeps_quarantines":true,"instruments":{
   "a":{"due":"2020-03-16","last_calibration":{"on":"2020-04-01","settled_due":"2020-03-16"},
     "quarantine":{"since":"2020-03-27","due":"2020-03-16","is_recalibrated":true}},
   "b":{"due":"2021-04-01","last_calibration":{"on":"2020-04-01","settled_due":"2020-03-16"},
     "quarantine":{"since":"2020-03-27","due":"2020-03-16","is_recalibrated":true,
+      "failure":{"since":"2020-04-02","reason":"offline"}}},
+  "c":{"due":"2020-03-16","last_calibration":{"on":"9999-01-01","settled_due":"2020-03-16"},
+    "quarantine":{"since":"2020-03-27","due":"2020-03-16","is_recalibrated":true,
       "failure":{"since":"2020-04-02","reason":"offline"}}}}}'
 
 list="b has been in quarantine since 2020-03-27, and is not ready for release
+c has been in quarantine since 2020-03-27, and is not ready for release
   Its release has failed since 2020-04-02: offline"
 
 echo "$locked" >watchlist.json
 ./job >output 2>&1 || fail "the job refused a save with quarantines"
 [ "$(cat output)" = "Releasing a
+Quarantining b
 a release succeeded
 b notify_owner succeeded
-$list" ] || fail "the job should release a, chase b and list b"
+b quarantine succeeded
+$list" ] || fail "the job should release a, chase b and list b and c"
 ./job >output 2>&1 || fail "the job refused its own save with a quarantine"
-[ "$(cat output)" = "$list" ] || fail "a second run should only list b"
+[ "$(cat output)" = "$list" ] || fail "a second run should only list b and c"
 
 for name in keeps_quarantines quarantine is_recalibrated; do
   expect_refused "$locked" $name

@@ -34,7 +34,9 @@ fn main() {
   runs.keeping(() => {
     var ladder = Ladder.new(Calendar.new())
     ladder.add_step(:notify_owner, 0, _ => {})
-    ladder.add_step(:quarantine, 1, _ => {})
+    ladder.add_step(:copy_manager, 3, _ => {})
+    ladder.add_step(:quarantine, 5, _ => {})
+    ladder.set_deadline(1)
     ladder.add_release_handler(_ => {})
 
     var watchlist = Watchlist.new()
