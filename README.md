@@ -69,6 +69,7 @@ demo/main.stet plays out two weeks, with a closure, a retry and a calibration. T
 | `Calendar.new(closures)`, `declare_closure(day)` | Makes Monday to Friday the working days, apart from these dates. A ladder's is `ladder.calendar`. |
 | `calendar.add_working_days(start, n)` | Counts the start and not the result, so Friday + 1 and Saturday + 0 are both Monday. |
 | `ladder.add_step(action, delay, handler)` | Adds `:notify_owner`, `:copy_manager`, `:quarantine` or your own `:custom("name")`. |
+| `ladder.set_deadline(working_days)` | Has quarantine go first once an instrument has been overdue for that long. Setting it again replaces it. |
 | `ladder.add_release_handler(handler)` | Adds the handler that unlocks an instrument. A second is refused. |
 | `ladder.run_due(edit watchlist, today)` | Runs every step that's due and every release that's ready, and returns each attempt with its outcome. |
 | `ladder.run_next(edit watchlist, id, today)` | Runs at most one step or release, for one instrument. |
@@ -80,6 +81,11 @@ demo/main.stet plays out two weeks, with a closure, a retry and a calibration. T
 | `watchlist.get(id)`, `ids()`, `remove(id)` | Reads, lists and forgets instruments. Each has its `due`, `done`, `failure`, `last_calibration`, `quarantine` and the `replaced_dues` that aren't settled yet. |
 
 Steps run in order. A delay counts from the day that the step before succeeded, and the first counts from the day after the due date. A step that fails holds up that instrument's later steps, and is retried on the next run.
+
+**A deadline brings quarantine forward.** It's counted like the first step's delay, from the day after the due date. On and after its day, a run takes the quarantine step first, if that hasn't succeeded for this due date, even if its own delay hasn't passed or an earlier step is waiting or failing. If it fails, it's retried, and holds up the other steps. Once it succeeds, the ladder goes on from the first step that it hasn't done, whose delay counts from the latest success. A deadline does nothing on a ladder with no quarantine step, and isn't saved.
+
+- **It never overtakes the owner's notice.** Until that has succeeded, the ladder runs and reports as if it had no deadline, so a notice that keeps failing keeps the instrument in use. Watch for that in its `failure`. If the notice succeeds on or after the deadline's day, `run_due` quarantines the instrument in the same run.
+- After the notice, `next_step` reports a quarantine that's still to come, on the deadline's day, unless the step whose turn it is has an earlier day. Then it reports that step, though a run from the deadline on still takes the quarantine first.
 
 **A calibration names the due date that it's for.** If that isn't the instrument's current due date, it fails with `:wrong_due_date`, which has the current one, and nothing changes. So record a calibration before you give the next due date. If you've given it already, watch the old date again first. To enter an instrument with a past calibration, watch it with the date that was due then, record the calibration, and then watch it with its real due date.
 
@@ -95,7 +101,7 @@ The due date that you name is believed, however long before it the calibration w
 
 **Every run releases the instruments that are ready,** with no delay, even on a closed day. With no release handler, they wait. The `Job` has the action `:release`, which `add_step` refuses, and the due date for which the quarantine step last succeeded, so it's the same on every retry. If the handler fails, the instrument stays in quarantine, and each later run tries again while it's ready. The list has the first day of failure and the latest reason, until it's released or its quarantine step succeeds again.
 
-**A release by hand** needs no calibration, calls no handler and leaves the ladder's progress alone. It fails with `:unknown_instrument`, then `:not_in_quarantine`, and then `:overdue` if the instrument is overdue on the day that you give. So to grant an extension, `watch` the new due date first.
+**A release by hand** needs no calibration, calls no handler and leaves the ladder's progress alone. It fails with `:unknown_instrument`, then `:not_in_quarantine`, then `:overdue` if the instrument is overdue on the day that you give, and then `:before_quarantine` if that's before the day that the quarantine step succeeded for its current due date. So to grant an extension, `watch` the new due date first.
 
 **The list can't have a quarantine that's been forgotten:**
 
@@ -118,11 +124,13 @@ The due date that you name is believed, however long before it the calibration w
 - `watch` keeps the last calibration. It refuses exactly the due dates that a calibration was for, the earlier ones that the instrument had had by then, and those on or before a calibration, until the instrument is removed. A calibration is refused exactly if the id is unknown, it's no newer than the last or it isn't for the current due date, with the first of those errors that fits.
 - A calibration never stops the ladder of a later due date than the one that it's for, unless that date is on or before the day of the calibration.
 - A step becomes done when its handler succeeds, and no run marks one done in any other way. The success is recorded on the day of that run, and the next step's delay counts from it. If the handler fails, the same step is still due.
-- `run_next` calls a step's handler exactly when a step is due, and never for a step that's done. A step is due once the instrument is overdue, the steps before it are done and the delay that it was added with has passed. The attempt that's returned, and the instrument's `failure`, say how that call ended.
+- Unless it's refused, `run_next` calls a step's handler exactly when a step is due, and never for a step that's done. A step is due once the instrument is overdue, the steps before it are done and the delay that it was added with has passed, unless a deadline puts quarantine first. The attempt that's returned, and the instrument's `failure`, say how that call ended.
 - `run_due` finishes its work, however many instruments and steps there are. When it returns, any step that's still due was tried in that run and failed, so every run retries a failed step that's due. It runs no step early and tries none twice. It returns one attempt for each call of a handler, with that call's job, whether it succeeded and why it failed.
+- On and after the deadline's day, a run takes the quarantine step first, if the ladder has one, the instrument isn't calibrated, its notice has succeeded and that step hasn't. When `run_due` returns, it has tried every such quarantine. That day is a working day, with exactly the deadline's working days from the first overdue day up to it.
+- Before the deadline's day, and once the quarantine step is done, a run takes just the step that it would take with no deadline. So a step that's overtaken still has its turn. `next_step` reports as described above.
 - A quarantine begins only when the quarantine step succeeds. It keeps its first day, and ends only by a successful release, a release by hand or removal. So once released, an instrument isn't released again until that step succeeds again.
 - The release handler is only called for an instrument that's ready, with the due date of its latest quarantine. Every run that isn't refused calls it exactly once for each of its instruments that's ready. A success ends the quarantine, and a failure is kept with its first day and latest reason. A release is never the next step.
-- A release by hand is refused exactly if the id is unknown, the instrument isn't in quarantine or it's overdue on that day, with the first of those errors that fits. Otherwise it ends the quarantine, and changes nothing else.
+- A release by hand is refused exactly if the id is unknown, the instrument isn't in quarantine, it's overdue on that day or the day is before its quarantine step succeeded for its current due date, with the first of those errors that fits. Otherwise it ends the quarantine, and changes nothing else. If that due date was changed and changed back, the step's day is forgotten, and the earliest that it could have been is used.
 - The quarantine list has just the instruments that are in quarantine, each with its first day, whether it's ready and its failure.
 - A run is refused exactly when one of its instruments isn't calibrated and has a step that succeeded after `today`. The error has the first of them in the order of `ids`, and the day of its latest success.
 - A refused run calls no handler. It leaves the watchlist as it was, and so does a refused `watch`, `record_calibration`, `record_release` or `remove`.
@@ -145,4 +153,4 @@ A saved watchlist is refused as it's read if it has a quarantine with no notice 
 - That the job above refuses a save with a name that it doesn't know, runs no step and leaves the file as it is.
 - That each call stays quick with 300,000 instruments.
 
-The tests also compare the ladder with a simple model, over generated months of closures, failures, calibrations and releases, and compare the refused due dates with a plain list of calibrations and due dates.
+The tests also compare the ladder with a simple model, over generated months of closures, deadlines, failures, calibrations and releases, and compare the refused due dates with a plain list of calibrations and due dates.
