@@ -101,7 +101,7 @@ The due date that you name is believed, however long before it the calibration w
 
 **Every run releases the instruments that are ready,** with no delay, even on a closed day. With no release handler, they wait. The `Job` has the action `:release`, which `add_step` refuses, and the due date for which the quarantine step last succeeded, so it's the same on every retry. If the handler fails, the instrument stays in quarantine, and each later run tries again while it's ready. The list has the first day of failure and the latest reason, until it's released or its quarantine step succeeds again.
 
-**A release by hand** needs no calibration, calls no handler and leaves the ladder's progress alone. It fails with `:unknown_instrument`, then `:not_in_quarantine`, then `:overdue` if the instrument is overdue on the day that you give, and then `:before_quarantine` if that's before the day that the quarantine step succeeded for its current due date. So to grant an extension, `watch` the new due date first.
+**A release by hand** needs no calibration, calls no handler and leaves the ladder's progress alone. It fails with `:unknown_instrument`, then `:not_in_quarantine`, then `:overdue` if the instrument is overdue on the day that you give, and then `:before_quarantine` if that's before the day that the quarantine step succeeded for its current due date. So to grant an extension, `watch` the new due date first. If a due date was changed and changed back, that last check has a gap, which is under "What's proved".
 
 **The list can't have a quarantine that's been forgotten:**
 
@@ -118,37 +118,59 @@ The due date that you name is believed, however long before it the calibration w
 
 ## What's proved
 
+**Working days**
+
 - Adding n working days gives a working day, with exactly n working days from the start up to it. It gives none only if that would be after the year 9999.
+
+**Steps**
+
 - The quarantine handler is never called until the owner's notice has succeeded, for that instrument and that due date.
-- Recording a calibration marks the instrument as calibrated, no run undoes that, and no step's handler is called for it until `watch` gives it another due date.
-- `watch` keeps the last calibration. It refuses exactly the due dates that a calibration was for, the earlier ones that the instrument had had by then, and those on or before a calibration, until the instrument is removed. A calibration is refused exactly if the id is unknown, it's no newer than the last or it isn't for the current due date, with the first of those errors that fits.
+- A step runs only when it's due, and never once it's done. It's due when the instrument is overdue, the steps before it are done and its delay has passed, unless a deadline puts quarantine first.
+- A step becomes done when its handler succeeds, and in no other way. The next step's delay counts from that day. If the handler fails, the same step is still due.
+- `run_next` runs the step that's due, if there is one. The attempt that it returns, and the instrument's `failure`, say how that ended.
+- `run_due` leaves no step due but those that it tried and that failed, so every run retries a failed step that's due. It tries none twice. It returns one attempt for each call of a handler, with that call's job and outcome.
+
+**Calibrations**
+
+- Once a calibration is recorded, no step runs for that instrument until `watch` gives it another due date.
+- A calibration is refused exactly if the id is unknown, it's no newer than the last or it isn't for the current due date. The error is the first of those that fits.
+- `watch` keeps the last calibration, and refuses exactly the due dates that are settled. A calibration settles the date that it's for, the earlier ones that the instrument has had, and any on or before its own day. They stay settled until the instrument is removed.
 - A calibration never stops the ladder of a later due date than the one that it's for, unless that date is on or before the day of the calibration.
-- A step becomes done when its handler succeeds, and no run marks one done in any other way. The success is recorded on the day of that run, and the next step's delay counts from it. If the handler fails, the same step is still due.
-- Unless it's refused, `run_next` calls a step's handler exactly when a step is due, and never for a step that's done. A step is due once the instrument is overdue, the steps before it are done and the delay that it was added with has passed, unless a deadline puts quarantine first. The attempt that's returned, and the instrument's `failure`, say how that call ended.
-- `run_due` finishes its work, however many instruments and steps there are. When it returns, any step that's still due was tried in that run and failed, so every run retries a failed step that's due. It runs no step early and tries none twice. It returns one attempt for each call of a handler, with that call's job, whether it succeeded and why it failed.
-- On and after the deadline's day, a run takes the quarantine step first, if the ladder has one, the instrument isn't calibrated, its notice has succeeded and that step hasn't. When `run_due` returns, it has tried every such quarantine. That day is a working day, with exactly the deadline's working days from the first overdue day up to it.
-- Before the deadline's day, and once the quarantine step is done, a run takes just the step that it would take with no deadline. So a step that's overtaken still has its turn. `next_step` reports as described above.
+
+**The deadline**
+
+- The deadline's day is the first overdue day plus the deadline's working days.
+- From that day on, a run takes the ladder's quarantine step first, and `run_due` always tries it. That's provided that the notice has succeeded, the quarantine step hasn't and the instrument isn't calibrated.
+- At any other time, a run takes just the step that it would take with no deadline. So a step that's overtaken still has its turn.
+- `next_step` reports the step whose turn it is, or such a quarantine if the deadline's day is no later. It never reports a release.
+
+**Quarantine and release**
+
 - A quarantine begins only when the quarantine step succeeds. It keeps its first day, and ends only by a successful release, a release by hand or removal. So once released, an instrument isn't released again until that step succeeds again.
-- The release handler is only called for an instrument that's ready, with the due date of its latest quarantine. Every run that isn't refused calls it exactly once for each of its instruments that's ready. A success ends the quarantine, and a failure is kept with its first day and latest reason. A release is never the next step.
-- A release by hand is refused exactly if the id is unknown, the instrument isn't in quarantine, it's overdue on that day or the day is before its quarantine step succeeded for its current due date, with the first of those errors that fits. Otherwise it ends the quarantine, and changes nothing else. If that due date was changed and changed back, the step's day is forgotten, and the earliest that it could have been is used.
+- A run calls the release handler exactly once for each of its instruments that's ready, and for no other. The job has the due date of the latest quarantine. A success ends the quarantine, and a failure is kept with its first day and latest reason.
+- A release by hand is refused exactly if the id is unknown, the instrument isn't in quarantine, it's overdue on that day or the day is too early, with the first of those errors that fits. Otherwise it ends the quarantine, and changes nothing else.
+- A day is too early if it's before the quarantine step succeeded for the current due date. **That has a gap if the due date was changed and changed back,** since the step's day is then forgotten. If the latest quarantine was for that due date, a day is too early only if it's before the first day in quarantine, or on or before the due date. If it was for another, no day is too early.
 - The quarantine list has just the instruments that are in quarantine, each with its first day, whether it's ready and its failure.
+
+**Refusals**
+
 - A run is refused exactly when one of its instruments isn't calibrated and has a step that succeeded after `today`. The error has the first of them in the order of `ids`, and the day of its latest success.
-- A refused run calls no handler. It leaves the watchlist as it was, and so does a refused `watch`, `record_calibration`, `record_release` or `remove`.
+- A refused run calls no handler, so the rules above on what a run does are for one that isn't refused. It leaves the watchlist as it was, and so does a refused `watch`, `record_calibration`, `record_release` or `remove`.
 
 The proofs stop here:
 
 - They follow a step or a release as far as the one line that calls its handler. They assume that a handler returns or fails, and doesn't run a ladder itself.
 - They're about the watchlist that you pass in. A step can run again if you load an older save, change the due date and change it back, or remove the instrument and watch it again. A release can run again if you load an older save.
-- They trust the dates that you give, including `today`, the day of a release by hand and the due date that a calibration names. A clock that's ahead is only noticed by a later run.
+- They trust the dates that you give, including `today`, the day of a release by hand and the due date that a calibration names. A clock that's ahead is only noticed by a later run, and only if a step succeeded while it was wrong. By then, a deadline may have quarantined every instrument that isn't calibrated.
 
 ## What's checked at run time
 
-A saved watchlist is refused as it's read if it has a quarantine with no notice before it, the same step done twice, steps whose days go backward, a step that succeeded on or before the due date, or a release as a step. It's proved that the package never makes such a history. A forged one that keeps these rules is believed.
+A saved watchlist is refused as it's read if it has a quarantine step with no notice before it, the same step done twice, steps whose days go backward, a step that succeeded on or before the due date, or a release as a step. It's proved that the package never makes such a history. A forged one that keeps these rules is believed.
 
 ## What's only tested
 
 - That each step calls the handler that it was added with, that a release calls the first release handler, and that the handler's failure is passed on.
-- The order of `ids`, of the quarantine list, and of the attempts that `run_due` returns.
+- The order of `ids`, of the quarantine list, and of the attempts that `run_due` returns, and that the list has no instrument twice.
 - That a watchlist reads back as it was saved, and that an older save still opens, with its quarantines.
 - That the job above refuses a save with a name that it doesn't know, runs no step and leaves the file as it is.
 - That each call stays quick with 300,000 instruments.
