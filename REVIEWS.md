@@ -38,3 +38,31 @@ I saw each of these. Most are deliberate or documented, but could hurt a lab.
 7. **Removing an instrument forgets its quarantine,** so it's never released or listed. Removal is also the only way to undo a mistaken calibration. Nor is a quarantine known in an older save, if the instrument had been given its next due date.
 8. **A huge deadline that's meant as "never" is slow.** With 999,999 working days and 1,000 instruments being chased, each run took 31 to 66 s.
 9. **README.md's job can't write a letter for a long id,** such as 27 Chinese characters or `Весы лабораторные электронные аналитические №12`. The notice fails on every run, which is printed, and the instrument is never quarantined.
+
+## 2027-01-07, at 906f804
+
+This review looked where the one above didn't, with the same ladder and dates. The code hasn't changed since, so that review's two bugs are still open.
+
+### What I tried
+
+- Handlers that keep a real register of locks: with a lost reply, with a crash before the save, and skipping repeated `Job`s as README.md advises. Handlers that wait or panic, a run that's canceled, and three tasks that share a ladder.
+- 15,000 saves that five earlier versions of the package wrote after random calls. Each opened with nothing lost and the right quarantines, also inside an importer's own saved type.
+- README.md's job as an importer's `stet release`: killed partway, run twice at once, and with no save. It took ids such as `-80 freezer`, `..` and an empty one, and refused saves with nulls, missing fields or text after the end.
+- Times: that job took 3 s on a save of 1,000,000 instruments with nothing due. With 250 reminder steps, 5,000 closures and 1,000 instruments, no run took over 0.3 s. Twenty years of daily due dates and calibrations for 200 instruments took 9 s in all.
+
+### Bugs
+
+I found no new bug.
+
+### For the owner to decide
+
+I saw each of these. Each follows from README.md or NOTES.md, but could hurt a lab. The worst come first.
+
+1. **A calibrated instrument can stay locked for good, and be on no list.** On 03-26 the quarantine handler locks `a`, but its reply times out, so it fails. Record a calibration for 03-15 before the next run. That ends the retries and clears the `failure`, so the release handler is never called, and the save has no trace of the lock. The same happens if the job crashes between a successful quarantine and its save, though README.md only says that such a step runs again.
+2. **A handler that skips repeated `Job`s can leave an instrument in use that's listed as quarantined.** Quarantine `a` on 03-26, watch it due 04-30, and release it by hand. Withdraw the extension, by watching it due 03-15. The runs on 04-01, 04-06 and 04-13 have the same `Job`s as before, so the owner gets no notice and nothing is locked, but `a` is listed since 04-13. README.md advises that key, and only warns of this after a wrong clock.
+3. **An instrument that's recalibrated can't keep its due date, and isn't chased without another.** Say that due dates fall at the end of a month. `a` is due 2028-03-31, and is recalibrated after a repair on 03-20, for that date. Its next due date is 2028-03-31 again, which `watch` refuses as `:already_calibrated` (rule 8). That's also the error for a stale row, so a caller may well ignore it. A run in 2032 had no attempts.
+4. **Entering an old calibration counts toward a release.** Quarantine `a` on 03-26. Enter its calibration of 2026-03-10, for 2026-03-15, as README.md says to. Then grant an extension to 04-30. A run on 03-30 unlocks it, though its last calibration is a year older than the quarantine.
+5. **One handler that panics holds up every later instrument.** With `a`, `b` and `c` overdue, and a notice that always panics for `b`, no run gets as far as a save. Each notifies `a` again, and none reaches `c`.
+6. **Two register rows for one instrument restart its ladder every day.** With a deadline of ten, watch `a` due 03-12 and then due 03-15 before each run. Every run sends the notice, and the manager is never copied. From 03-30, every run also calls the quarantine handler.
+7. **README.md's job starts afresh if its save is missing,** as when it's run from another folder. It gives no warning, chases and quarantines its sample `scale-7`, and exits with 0.
+8. **Calling `run_next` until it returns none never ends while a step is failing.** README.md suggests "a loop", and doesn't say to stop at a failure. I stopped it after 200 calls of the handler. `run_next` also returns none, and no error, for an id that isn't watched.
