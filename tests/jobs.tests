@@ -1,0 +1,66 @@
+// A handler may skip any job that it has done, so jobs have to be equal only when they're retries.
+
+import recall { Action, Job, Watchlist }
+import runs
+import time { Date }
+
+import ../dates { april, date, march }
+import ./lab { Lab, WorkingLab, releasing_ladder, restarted, watching }
+
+with Lab = WorkingLab {}
+
+// Runs the usual ladder on each of these days, and returns the jobs that it tried.
+fn run(edit watchlist: Watchlist, days: [Date]) -> List<Job> {
+  var jobs = List<Job>()
+  runs.keeping(() => {
+    for day in days {
+      jobs += releasing_ladder().run_due(edit watchlist, day).map(it => it.job)
+    }
+  })
+
+  jobs
+}
+
+// Whether these jobs have these actions, and are all for `a` and the 15th of March.
+fn are_for(jobs: [Job], actions: [Action]) -> Bool {
+  jobs.map(job => (job.id, job.action, job.due))
+    == actions.map(action => (Text("a"), action, march(15)))
+}
+
+test "a due date that's changed and changed back has new jobs, and a retry keeps its own" {
+  var watchlist = watching(["a"], march(15))
+  in_march = run(edit watchlist, [march(16), march(19), march(26)])
+  watchlist.watch("a", april(30))
+  watchlist.record_release("a", march(29))
+  watchlist.watch("a", march(15))
+  Lab.notify.answer_next(:down)
+  failed = run(edit watchlist, [april(1)])
+
+  watchlist = restarted(watchlist)
+  watchlist.watch("a", march(15))
+  in_april = run(edit watchlist, [april(1), april(6), april(13)])
+  expect are_for(each(in_march, in_april), [:notify_owner, :copy_manager, :quarantine])
+  expect failed == [in_april[0]]
+  expect not in_april.any(job => in_march.has(job))
+}
+
+test "an instrument that's removed and watched again has new jobs, even for its release" {
+  var watchlist = watching(["a"], march(15))
+  var in_march = run(edit watchlist, [march(16), march(19), march(26)])
+  watchlist.record_calibration("a", march(29), due: march(15))
+  Lab.release.answer_next(:refused("offline"))
+  in_march += run(edit watchlist, [march(29)])
+  watchlist.watch("a", date("2028-03-29"))
+  watchlist = restarted(watchlist)
+  expect run(edit watchlist, [march(30)]) == [in_march[3]]
+  expect watchlist.quarantined(march(30)) == []
+
+  watchlist.remove("a")
+  watchlist = restarted(watchlist)
+  watchlist.watch("a", march(15))
+  var in_april = run(edit watchlist, [april(1), april(6), april(13)])
+  watchlist.record_calibration("a", april(14), due: march(15))
+  in_april += run(edit watchlist, [april(14)])
+  expect are_for(each(in_march, in_april), [:notify_owner, :copy_manager, :quarantine, :release])
+  expect not in_april.any(job => in_march.has(job))
+}
