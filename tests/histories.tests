@@ -1,0 +1,114 @@
+// Makes calls in any order and with any dates, as stale rows and wrong clocks would, and judges the
+// package by a plain list of what has happened. The few dates make them return and tie often.
+
+import recall { Action, Attempt, Calendar, FutureSuccess, Ladder, StepFailed, Watchlist }
+import runs
+import time { Date }
+
+import ../dates { march }
+import ./lab { restarted }
+
+type Name = scale | oven
+type Due = Int where 1 <= it <= 4
+type Day = Int where 1 <= it <= 10
+
+// These are positions in `actions`.
+type Stage = Int where 0 <= it <= 2
+
+const actions: List<Action> = [:notify_owner, :quarantine, :release]
+
+type Call =
+  | watch(Name, Due)
+  | calibrate(Name, on: Due)
+  | release_by_hand(Name, Day)
+  | remove(Name)
+  | restart
+
+// Each turn is a call and then a run, in which the handlers of the `failing` stage are down.
+type Turn { call: Call, today: Day, failing: Stage? }
+type Turns = [Turn; 40]
+
+type Event { id: Text, what: Happening }
+type Happening = ladder_began | released_by_hand | removed | tried(Attempt, on: Date)
+
+// A call that's refused isn't part of the history.
+fn make(call: Call, edit watchlist: Watchlist, edit history: List<Event>) {
+  match call {
+    :watch(name, due) => {
+      is_new = watchlist.get(name.name)?.due != march(due)
+      watchlist.watch(name.name, march(due)) catch :already_calibrated(..) { return }
+      if is_new { history.push(Event { id: name.name, what: :ladder_began }) }
+    }
+    :calibrate(name, on) => {
+      due = watchlist.get(name.name)?.due else return
+      watchlist.record_calibration(name.name, march(on), due) catch :already_calibrated(..) {}
+    }
+    :release_by_hand(name, on) => {
+      watchlist.record_release(name.name, march(on)) catch _ { return }
+      history.push(Event { id: name.name, what: :released_by_hand })
+    }
+    :remove(name) => {
+      watchlist.remove(name.name) catch :unknown_instrument(_) { return }
+      history.push(Event { id: name.name, what: :removed })
+    }
+    :restart => watchlist = restarted(watchlist)
+  }
+}
+
+fn run(turn: Turn, edit watchlist: Watchlist) -> List<Attempt> {
+  failing = turn.failing.map(stage => actions[stage])
+  runs.keeping(() => {
+    var ladder = Ladder.new(Calendar.new())
+    for action in actions[..2] {
+      ladder.add_step(action, 0, job => if job.action == failing { fail StepFailed { reason: "" } })
+    }
+
+    ladder.add_release_handler(job => if job.action == failing { fail StepFailed { reason: "" } })
+    ladder.run_due(edit watchlist, march(turn.today)) catch FutureSuccess(_) { [] }
+  })
+}
+
+// Takes each turn, and then calls `check` with all that has happened so far.
+fn play<E>(turns: [Turn], check: fn(Watchlist, [Event]) fails E) {
+  var watchlist = Watchlist.new(), history = List<Event>()
+  for turn in turns {
+    make(turn.call, edit watchlist, edit history)
+    for attempt in run(turn, edit watchlist) {
+      history.push(Event { id: attempt.job.id, what: :tried(attempt, march(turn.today)) })
+    }
+
+    check(watchlist, history)
+  }
+}
+
+fn Event.is_success_of(self, action: Action) -> Bool {
+  @what is :tried(attempt, _) and attempt.job.action == action and attempt.outcome is :succeeded
+}
+
+// The position of the event that led to the attempt at `at`. For a release that's its quarantine,
+// and for a step it's the beginning of its ladder.
+fn cause(history: [Event], at: Int, attempt: Attempt) -> Int? {
+  history[..at].find_last_where(event => {
+    event.id == attempt.job.id
+      and if attempt.job.action == :release {
+        event.is_success_of(:quarantine)
+      } else {
+        event.what is :ladder_began
+      }
+  })
+}
+
+test "two jobs are equal exactly when they have the same action and the same cause" (turns: Turns) {
+  play(
+    turns,
+    (_, history) => for at, event in history {
+      :tried(attempt, _) = event.what else continue
+      for earlier_at, earlier_event in history[..at] {
+        :tried(earlier, _) = earlier_event.what else continue
+        is_retry = attempt.job.action == earlier.job.action
+          and cause(history, at, attempt) == cause(history, earlier_at, earlier)
+        expect (attempt.job == earlier.job) == is_retry
+      }
+    },
+  )
+}
