@@ -1,11 +1,11 @@
 # Notes
 
 ## Open questions
-- Should a deadline quarantine an instrument whose owner's notice hasn't succeeded? The ticket has it overtake any earlier step, but SPEC.md and rule 2 forbid that, so today it waits for the notice. Until then the ladder runs, and reports its next step, as if it had no deadline. So a dead owner's mailbox still keeps an instrument in use past the deadline.
+None.
 
 ## Rules that must always hold
 1. Adding n working days to a date gives a working day, with exactly n working days between the start and the result. The start is counted and the result isn't, so Friday + 1 and Saturday + 0 are Monday, and Saturday + 1 is Tuesday.
-2. An instrument is never quarantined before its owner's notice has succeeded, even past the deadline.
+2. An instrument is never quarantined before its owner's notice has succeeded, even past the deadline. Until then the ladder runs, and reports its next step, as if it had no deadline.
 3. Once a calibration is recorded, no later step runs for that instrument until a new ladder begins. That's exactly when `watch` accepts a due date for it that isn't settled, or it's removed and watched again.
 4. A step whose handler fails is retried, and never counts as done until its handler succeeds. It holds up that instrument's later steps, so quarantine waits for a manager's copy that keeps failing, unless the deadline has come (rule 15).
 5. Nobody is chased early: no step runs until the instrument is overdue and the step's delay has passed. A delay counts from the instrument's latest success, and the first step's from the day after the due date. Only a deadline cuts a delay short, and only the quarantine's.
