@@ -22,6 +22,7 @@ None.
 16. A deadline changes no run before its day.
 17. A step that's overtaken isn't lost, and isn't done until its handler succeeds. The ladder goes on from the first step that it hasn't done.
 18. An instrument that's quarantined for its current due date can't be released by hand on a day before that step succeeded.
+19. Two jobs are equal exactly when they're for the same step of the same instrument's ladder, or are both releases after the same success of its quarantine step. So a retry always has the same job, and no two ladders share one, even across saves and removals.
 
 ## Other rules
 - Instrument ids are compared exactly, so `Scale` isn't `scale`. Recording a calibration for an id that isn't watched fails, and so does removing it.
@@ -30,14 +31,14 @@ None.
 - A ladder can't have the same action twice, or quarantine without the owner's notice before it. It needn't have either.
 - A failed step is retried on every later run, with no limit and no pause of its own. A calibration ends the retries, and clears the instrument's `failure`.
 - Working days only set a step's first possible day. From then on it runs whenever the ladder is run, even on a weekend or a closure, and so may a quarantine.
-- A new ladder starts from the first step, so the owner gets a new notice before any quarantine. If the due date was changed and changed back, its steps have the same `Job`s as before.
+- A new ladder starts from the first step, so the owner gets a new notice before any quarantine.
 - If the ladder is changed, an instrument goes on from the first step that it hasn't done, even one that was added before steps that it has. That step's delay counts from the instrument's latest success. If a failing step is dropped, its `failure` stays until the next attempt, calibration or due date.
 - A deadline doesn't hurry the notice, or a step before it. If the notice succeeds on or after the deadline's day, `run_due` quarantines the instrument in the same run.
 - An instrument has one `failure`, which is its latest attempt's. So a quarantine that overtakes a failing step clears or replaces that step's, and if the step fails again, its `since` starts again.
 - A due date that's changed and changed back forgets the day that its quarantine step succeeded. A release by hand is then refused if it's dated before the first day in quarantine, or on or before that due date.
 - A ladder with a release handler releases whatever is ready, even if it has no quarantine step, or no steps at all.
 - A failed release is kept apart from a step's `failure`, so a calibration or a new due date doesn't clear it.
-- A released instrument is quarantined again if a ladder reaches that step again. That quarantine has a new first day. If it's for the same due date, as when that was changed and changed back, its release has the same `Job` as before.
+- A released instrument is quarantined again if a ladder reaches that step again. That quarantine has a new first day.
 - A calibration that's dated in the future holds up a release until that day, but staff can release the instrument by hand.
 - `ids` and `run_due` take the instruments in the order that they were watched, even after a restart. One that's removed and watched again goes last.
 - A saved watchlist can't be read if it has a quarantine with no notice before it, the same step done twice, steps whose days go backward, a step that succeeded on or before the due date, or a release as a step.

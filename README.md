@@ -78,7 +78,7 @@ demo/main.stet plays out two weeks, with a closure, a retry and a calibration. T
 | `watchlist.record_calibration(id, on, due)` | Settles that due date, which stops the instrument's ladder until it's given its next one. |
 | `watchlist.record_release(id, on)` | Records that staff released an instrument by hand. |
 | `watchlist.quarantined(day)` | Lists the instruments now in quarantine, in the order of `ids`. Each row has its `id`, its first day as `since`, whether it `is_ready` on that day, and any `failure` of its release. |
-| `watchlist.get(id)`, `ids()`, `remove(id)` | Reads, lists and forgets instruments. Each has its `due`, `done`, `failure`, `last_calibration`, `quarantine` and the `replaced_dues` that aren't settled yet. |
+| `watchlist.get(id)`, `ids()`, `remove(id)` | Reads, lists and forgets instruments. Each has its `due`, `done`, `failure`, `last_calibration`, `quarantine`, `ladder_number` and the `replaced_dues` that aren't settled yet. |
 
 Steps run in order. A delay counts from the day that the step before succeeded, and the first counts from the day after the due date. A step that fails holds up that instrument's later steps, and is retried on the next run.
 
@@ -99,7 +99,7 @@ The due date that you name is believed, however long before it the calibration w
 - Its latest calibration is dated that day or earlier.
 - It isn't overdue. It's overdue when the day is after its due date, and no calibration has settled that date.
 
-**Every run releases the instruments that are ready,** with no delay, even on a closed day. With no release handler, they wait. The `Job` has the action `:release`, which `add_step` refuses, and the due date for which the quarantine step last succeeded, so it's the same on every retry. If the handler fails, the instrument stays in quarantine, and each later run tries again while it's ready. The list has the first day of failure and the latest reason, until it's released or its quarantine step succeeds again.
+**Every run releases the instruments that are ready,** with no delay, even on a closed day. With no release handler, they wait. The `Job` has the action `:release`, which `add_step` refuses, and the due date and ladder number for which the quarantine step last succeeded, so it's the same on every retry. If the handler fails, the instrument stays in quarantine, and each later run tries again while it's ready. The list has the first day of failure and the latest reason, until it's released or its quarantine step succeeds again.
 
 **A release by hand** needs no calibration, calls no handler and leaves the ladder's progress alone. It fails with `:unknown_instrument`, then `:not_in_quarantine`, then `:overdue` if the instrument is overdue on the day that you give, and then `:before_quarantine` if that's before the day that the quarantine step succeeded for its current due date. So to grant an extension, `watch` the new due date first. If a due date was changed and changed back, that last check has a gap, which is under "What's proved".
 
@@ -112,9 +112,14 @@ The due date that you name is believed, however long before it the calibration w
 
 - If this run's date is wrong, mend the clock and run again.
 - If an earlier run's was, start the named instrument's ladder again: `watch` it with 9999-12-31, and then with its real due date. Repeat that until the run is accepted. Removing it and watching it again also works, but forgets its calibrations, settled dates and quarantine.
-- The wrong run's handlers did run, so withdraw any notice or quarantine that shouldn't have happened. To take such a quarantine off the list, call `record_release` while the instrument is due on 9999-12-31. The new ladder's `Job`s are the same as that run's, so clear those from any handler that skips repeats.
+- The wrong run's handlers did run, so withdraw any notice or quarantine that shouldn't have happened. To take such a quarantine off the list, call `record_release` while the instrument is due on 9999-12-31.
 
 **Saving is your job.** Read a save with `json.decode_saved`, since `json.decode` skips a misspelled name, and so can lose a calibration. If the program crashes or a handler panics before you've saved the watchlist, the steps and releases since the last save run again. So make handlers safe to repeat, with the `Job` as an idempotency key. In a long run, call `run_next` in a loop to save and to record calibrations between steps. Let only one process at a time work on a saved watchlist.
+
+**A `Job` only equals its own retries.** It has the instrument's `id`, the `action`, the `due` date and a `ladder_number`, and a key needs all four. The number goes up whenever a ladder begins, even if the due date is one that the instrument had before, or it was removed and watched again.
+
+- The numbers are saved with the watchlist, so save it after a `watch` or a `remove`, before you run. A new watchlist starts them again, and an older copy goes back to the numbers that it had.
+- In a save from before ladders had numbers, every ladder is number 0, and those that begin later are higher. So if you've stored keys with three fields, read them as number 0. If such a ladder has a due date that an earlier one had, clear the earlier one's keys, or `watch` another date and then that one again.
 
 ## What's proved
 
@@ -129,6 +134,11 @@ The due date that you name is believed, however long before it the calibration w
 - A step becomes done when its handler succeeds, and in no other way. The next step's delay counts from that day. If the handler fails, the same step is still due.
 - `run_next` runs the step that's due, if there is one. The attempt that it returns, and the instrument's `failure`, say how that ended.
 - `run_due` leaves no step due but those that it tried and that failed, so every run retries a failed step that's due. It tries none twice. It returns one attempt for each call of a handler, with that call's job and outcome.
+
+**Jobs**
+
+- A step's job has its instrument's id, due date and ladder number. A release's has those of the ladder that last quarantined it.
+- A ladder keeps its number, and one that begins has a higher number than any that its id has had, even before a removal.
 
 **Calibrations**
 
@@ -147,7 +157,7 @@ The due date that you name is believed, however long before it the calibration w
 **Quarantine and release**
 
 - A quarantine begins only when the quarantine step succeeds. It keeps its first day, and ends only by a successful release, a release by hand or removal. So once released, an instrument isn't released again until that step succeeds again.
-- A run calls the release handler exactly once for each of its instruments that's ready, and for no other. The job has the due date of the latest quarantine. A success ends the quarantine, and a failure is kept with its first day and latest reason.
+- A run calls the release handler exactly once for each of its instruments that's ready, and for no other. A success ends the quarantine, and a failure is kept with its first day and latest reason.
 - A release by hand is refused exactly if the id is unknown, the instrument isn't in quarantine, it's overdue on that day or the day is too early, with the first of those errors that fits. Otherwise it ends the quarantine, and changes nothing else.
 - A day is too early if it's before the quarantine step succeeded for the current due date. **That has a gap if the due date was changed and changed back,** since the step's day is then forgotten. If the latest quarantine was for that due date, a day is too early only if it's before the first day in quarantine, or on or before the due date. If it was for another, no day is too early.
 - The quarantine list has just the instruments that are in quarantine, each with its first day, whether it's ready and its failure.
@@ -175,4 +185,4 @@ A saved watchlist is refused as it's read if it has a quarantine step with no no
 - That the job above refuses a save with a name that it doesn't know, runs no step and leaves the file as it is.
 - That each call stays quick with 300,000 instruments.
 
-The tests also compare the ladder with a simple model, over generated months of closures, deadlines, failures, calibrations and releases, and compare the refused due dates with a plain list of calibrations and due dates.
+The tests also compare the ladder with a simple model, over generated months of closures, deadlines, failures, calibrations and releases, and compare the refused due dates with a plain list of calibrations and due dates. Over generated histories with stale rows, removals, restarts and wrong clocks, they compare every pair of jobs.

@@ -2,14 +2,15 @@
 
 part of watched
 
-// This outlasts the ladder that led to it. `since` is the first day in quarantine. `due` is the due
-// date for which the quarantine step last succeeded, and `is_recalibrated` says whether a
-// calibration has been recorded since then. Dates can't say that, as certificates arrive late.
+// This outlasts the ladder that led to it. `since` is the first day in quarantine. `due` and
+// `ladder_number` are those for which the quarantine step last succeeded. `is_recalibrated` says
+// whether a calibration has been recorded since then. Dates can't, as certificates arrive late.
 pub data Quarantine {
   since: Date,
   due: Date,
   is_recalibrated: Bool = false,
   failure: ReleaseFailure? = none,
+  ladder_number: Int = 0,
 }
 
 // A release that has failed on every attempt from the day `since`, with the latest one's reason.
@@ -139,7 +140,12 @@ pub fn Watchlist.quarantined(self, day: Date) -> List<Quarantined> {
 // settled, so if it's settled now, a calibration was recorded after the quarantine.
 fn Instrument.recover_quarantine(edit self) {
   if @done.first_where(success => success.action == :quarantine) is some(step) {
-    @quarantine = Quarantine { since: step.on, due: @due, is_recalibrated: @is_calibrated() }
+    @quarantine = Quarantine {
+      since: step.on,
+      due: @due,
+      is_recalibrated: @is_calibrated(),
+      ladder_number: @ladder_number,
+    }
   }
 }
 
@@ -172,7 +178,11 @@ pub spec fn may_release(instrument: Instrument, day: Date) -> Bool {
 
 // What a successful quarantine step leaves. It keeps nothing of an earlier one but the first day.
 pub spec fn fresh_quarantine(was: Instrument, today: Date) -> Quarantine {
-  Quarantine { since: was.quarantine?.since else today, due: was.due }
+  Quarantine {
+    since: was.quarantine?.since else today,
+    due: was.due,
+    ladder_number: was.ladder_number,
+  }
 }
 
 // What a failed release leaves.
@@ -194,6 +204,7 @@ spec fn is_recovered_from(saved: Instrument, loaded: Instrument) -> Bool {
       and loaded.quarantine is some(quarantine)
       and saved.done.has(Success { action: :quarantine, on: quarantine.since })
       and quarantine.due == saved.due
+      and quarantine.ladder_number == saved.ladder_number
       and quarantine.is_recalibrated == is_settled(saved.last_calibration, saved.due)
   } else {
     loaded == saved

@@ -387,6 +387,7 @@ pub fn Ladder.run_next(self, edit watchlist: Watchlist, id: Str, today: Date) ->
     job.id == id
       and was is some(instrument)
       and job.due == instrument.due
+      and job.ladder_number == instrument.ladder_number
       and @due_action(instrument, today) == job.action
   }
 
@@ -505,7 +506,13 @@ pub fn Ladder.run_next(self, edit watchlist: Watchlist, id: Str, today: Date) ->
 
   instrument = try watchlist.get(id)
   step = try @due_step(instrument, today)
-  job = Job { action: step.action, id, due: instrument.due }
+  job = Job {
+    action: step.action,
+    id,
+    due: instrument.due,
+    ladder_number: instrument.ladder_number,
+  }
+
   var outcome = Outcome.succeeded
   call_handler(job, step) catch e { outcome = :failed(e.reason) }
   watchlist.record_outcome(id, step.action, today, outcome)
@@ -553,7 +560,7 @@ fn Ladder.run_release(self, edit watchlist: Watchlist, id: Str, today: Date) -> 
   quarantine = try instrument.quarantine
   if not instrument.is_ready(today) { return none }
 
-  job = Job { action: :release, id, due: quarantine.due }
+  job = Job { action: :release, id, due: quarantine.due, ladder_number: quarantine.ladder_number }
   var outcome = Outcome.succeeded
   call_releaser(job, releaser) catch e { outcome = :failed(e.reason) }
   watchlist.record_release_outcome(id, today, outcome)
@@ -648,10 +655,11 @@ spec fn is_harmless(job: Job, instrument: Instrument, today: Date) -> Bool {
     and (job.action != :quarantine or instrument.has_done(:notify_owner))
 }
 
-// A run changes no due date and no calibration.
+// A run changes no due date, no ladder's number and no calibration.
 spec fn has_same_dates(earlier: Watchlist, later: Watchlist) -> Bool {
   every id: Text {
     later.get(id)?.due == earlier.get(id)?.due
+      and later.get(id)?.ladder_number == earlier.get(id)?.ladder_number
       and later.get(id)?.last_calibration == earlier.get(id)?.last_calibration
       and later.get(id)?.replaced_dues == earlier.get(id)?.replaced_dues
   }
@@ -693,12 +701,13 @@ spec fn Ladder.owes_release(self, watchlist: Watchlist, id: Str, today: Date) ->
   @releaser is not none and watchlist.get(id) is some(instrument) and may_release(instrument, today)
 }
 
-// The job is the release of an instrument that's ready, for the due date of its latest quarantine.
+// The job is the release of an instrument that's ready, for the ladder of its latest quarantine.
 spec fn is_ready_job(job: Job, watchlist: Watchlist, today: Date) -> Bool {
   job.action == :release
     and watchlist.get(job.id) is some(instrument)
     and may_release(instrument, today)
     and instrument.quarantine?.due == job.due
+    and instrument.quarantine?.ladder_number == job.ladder_number
 }
 
 // A quarantine changes if its step succeeds or its release is tried, and in no other way.

@@ -22,9 +22,10 @@ Action is Shown {
   }
 }
 
-// What a handler is asked to do. The three fields stay the same on a retry, so together they can be
-// an idempotency key.
-pub data Job { action: Action, id: Text, due: Date }
+// What a handler is asked to do. A job only equals its own retries, so all four fields together can
+// be an idempotency key. `ladder_number` tells an instrument's ladders apart, since a due date can
+// return. A release has the due date and the number of the ladder that last quarantined it.
+pub data Job { action: Action, id: Text, due: Date, ladder_number: Int = 0 }
 
 // A handler fails with this to have its step or its release retried.
 pub data StepFailed { reason: Text }

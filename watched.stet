@@ -24,6 +24,7 @@ pub data Failure { action: Action, since: Date, reason: Text }
 // Progress is kept by action and not by position, so that changing the ladder can't make one step's
 // success count for another. `done` is in the order that the steps succeeded. `replaced_dues`
 // has the due dates that `watch` has replaced, and that no calibration has settled yet.
+// `ladder_number` is higher than that of any ladder that this id has had before.
 pub type Instrument {
   pub readonly due: Date,
   pub readonly done: List<Success> = [],
@@ -31,6 +32,7 @@ pub type Instrument {
   pub readonly last_calibration: Calibration? = none,
   pub readonly replaced_dues: List<Date> = [],
   pub readonly quarantine: Quarantine? = none,
+  pub readonly ladder_number: Int = 0,
 }
   // These are also tested as JSON is read, which they wouldn't be if they called a method.
   claim every success in @done { @due.is_before(success.on) }
@@ -95,6 +97,7 @@ fn Instrument.record_outcome(edit self, action: Action, today: Date, outcome: Ou
         @quarantine = Quarantine {
           since: @quarantine?.since else today,
           due: @due,
+          ladder_number: @ladder_number,
           is_recalibrated: false,
           failure: none,
         }
@@ -138,7 +141,10 @@ WatchError is Shown {
 // A Map can only remove an entry quickly by moving another, so `arrival` keeps the order.
 type Entry { instrument: Instrument, arrival: Int }
 
-pub type Watchlist { entries: Map<Text, Entry>, next_arrival: Int }
+// Each instrument counts its own ladders, so if calls are repeated after a crash, the order of the
+// due dates that they give can't change a job. One that's added starts at `first_ladder_number`,
+// which is past that of every ladder that has been removed.
+pub type Watchlist { entries: Map<Text, Entry>, next_arrival: Int, first_ladder_number: Int }
   // No method, even one that's added later, brings back a due date that a calibration has settled.
   claim every method except [remove] { keeps_settled(old self, self) }
 
@@ -152,6 +158,10 @@ pub type Watchlist { entries: Map<Text, Entry>, next_arrival: Int }
 
   claim every method except [record_outcome] { keeps_quarantines(self, old self) }
 
+  // A ladder keeps its number, and none is ever free to be used again, even after a removal.
+  claim every method except [watch, remove] { keeps_ladder_numbers(old self, self) }
+  claim every method { frees_no_ladder_number(old self, self) }
+
 // A program saves this between runs. Handlers can't be saved, so it builds its Ladder anew each
 // time.
 pub Watchlist is Json { is_saved = true }
@@ -159,16 +169,23 @@ pub Watchlist is Json { is_saved = true }
 // The instruments are saved in order, so their arrivals needn't be. A quarantine step stays done
 // after a release, so it takes `keeps_quarantines` to tell a released instrument from one in an
 // older save. A version wouldn't do, as it isn't written inside an importer's own unversioned type.
-pub data SavedWatchlist { instruments: Map<Text, Instrument>, keeps_quarantines: Bool = false }
+// Every ladder in an older save is number 0, and so were any that it had removed.
+pub data SavedWatchlist {
+  instruments: Map<Text, Instrument>,
+  keeps_quarantines: Bool = false,
+  first_ladder_number: Int = 1,
+}
 
 pub Watchlist is StandIn {
   fn stand_in(self) -> SavedWatchlist {
     claim every id: Text { result.instruments.get(id) == @get(id) }
     claim result.keeps_quarantines
+    claim result.first_ladder_number == @first_ladder_number
 
     SavedWatchlist {
       instruments: Map.of(@ids(), id => (id, @entries[id].instrument)),
       keeps_quarantines: true,
+      first_ladder_number: @first_ladder_number,
     }
   }
 
@@ -181,20 +198,26 @@ pub Watchlist is StandIn {
       }
     }
 
+    claim result?.first_ladder_number == saved.first_ladder_number
+
     var entries = Map<Text, Entry>()
     for id, instrument in saved.instruments {
       entries[id] = Entry { instrument, arrival: entries.size }
       if not saved.keeps_quarantines { entries[id].instrument.recover_quarantine() }
     }
 
-    Watchlist { entries, next_arrival: entries.size }
+    Watchlist {
+      entries,
+      next_arrival: entries.size,
+      first_ladder_number: saved.first_ladder_number,
+    }
   }
 }
 
 pub fn Watchlist.new() -> Watchlist {
   claim every id: Text { result.get(id) is none }
 
-  Watchlist { entries: Map(), next_arrival: 0 }
+  Watchlist { entries: Map(), next_arrival: 0, first_ladder_number: 0 }
 }
 
 pub fn Watchlist.get(self, id: Str) -> read Instrument? { @entries.get(id)?.instrument }
@@ -234,17 +257,24 @@ pub fn Watchlist.watch(edit self, id: Str, due: Date) fails WatchError {
     }
   }
 
-  // Progress is kept for the same due date, and is never carried over to another.
+  // Progress is kept for the same due date, and is never carried over to another, whose ladder has
+  // a new number.
   claim if succeeds and @get(id) is some(now) {
     if (old self).get(id) is some(was) and was.due == due {
       now == was
     } else {
-      now.done.is_empty() and now.failure is none
+      now.done.is_empty()
+        and now.failure is none
+        and now.ladder_number == (old self).next_ladder_number(id)
     }
   }
 
   if not @entries.has(id) {
-    @entries[id] = Entry { instrument: Instrument { due }, arrival: @next_arrival }
+    @entries[id] = Entry {
+      instrument: Instrument { due, ladder_number: @first_ladder_number },
+      arrival: @next_arrival,
+    }
+
     @next_arrival += 1
   }
 
@@ -256,6 +286,7 @@ pub fn Watchlist.watch(edit self, id: Str, due: Date) fails WatchError {
   if instrument.due != due {
     if not instrument.is_calibrated() { instrument.replaced_dues.push_unique(instrument.due) }
     instrument = Instrument { ..instrument, due, done: [], failure: none }
+    instrument.ladder_number += 1
   }
 }
 
@@ -347,7 +378,9 @@ pub fn Watchlist.remove(edit self, id: Str) fails WatchError {
   claim @get(id) is none
   claim is_same_apart_from(id, old self, self)
 
-  if @entries.swap_remove(id) is none { fail :unknown_instrument(id) }
+  removed = @entries.swap_remove(id) else fail :unknown_instrument(id)
+  next_number = removed.instrument.ladder_number.checked_add(1) else panic("it's only a count")
+  @first_ladder_number = max(@first_ladder_number, next_number)
 }
 
 // Only the ladder may call this, so that no step is done without its handler.
@@ -364,6 +397,7 @@ internal fn Watchlist.record_outcome(
   claim (old self).get(id) is some(was)
     and @get(id) is some(now)
     and now.due == was.due
+    and now.ladder_number == was.ladder_number
     and now.last_calibration == was.last_calibration
     and now.replaced_dues == was.replaced_dues
     and now.done
@@ -423,6 +457,23 @@ spec fn keeps_due_dates(earlier: Watchlist, later: Watchlist) -> Bool {
         later.get(id) is some(now) and (now.has_had(due) or is_settled(now.last_calibration, due))
       }
     }
+  }
+}
+
+// The number that a ladder would have if it began now.
+spec fn Watchlist.next_ladder_number(self, id: Str) -> Int {
+  if @get(id) is some(instrument) { instrument.ladder_number + 1 } else { @first_ladder_number }
+}
+
+spec fn keeps_ladder_numbers(earlier: Watchlist, later: Watchlist) -> Bool {
+  every id: Text {
+    later.get(id)?.ladder_number == earlier.get(id)?.ladder_number
+  }
+}
+
+spec fn frees_no_ladder_number(earlier: Watchlist, later: Watchlist) -> Bool {
+  every id: Text {
+    later.next_ladder_number(id) >= earlier.next_ladder_number(id)
   }
 }
 

@@ -1,5 +1,6 @@
 // A handler may skip any job that it has done, so jobs have to be equal only when they're retries.
 
+import json
 import recall { Action, Job, Watchlist }
 import runs
 import time { Date }
@@ -63,4 +64,33 @@ test "an instrument that's removed and watched again has new jobs, even for its 
   in_april += run(edit watchlist, [april(14)])
   expect are_for(each(in_march, in_april), [:notify_owner, :copy_manager, :quarantine, :release])
   expect not in_april.any(job => in_march.has(job))
+}
+
+test "an older save's ladder keeps its jobs, and no later one has them" {
+  // The save can't say whether `a` had been removed, so its next ladder is new either way.
+  var watchlist = json.decode_saved<Watchlist>(
+    each(
+      `{"instruments":{"a":{"due":"2027-03-15"}},"keeps_quarantines":true}`,
+      `{"instruments":{},"keeps_quarantines":true}`,
+    )
+  )
+
+  older = Job { action: :notify_owner, id: "a", due: march(15) }
+  if watchlist.get("a") is not none {
+    expect run(edit watchlist, [march(16)]) == [older]
+    if each(false, true) { watchlist.remove("a") } else { watchlist.watch("a", april(30)) }
+  }
+
+  watchlist.watch("a", march(15))
+  jobs = run(edit watchlist, [march(17)])
+  expect are_for(jobs, [:notify_owner]) and jobs != [older]
+}
+
+test "due dates that are given again after a crash lead to the same jobs, in any order" {
+  saved = watching(["a", "b"], march(1))
+  var crashed = restarted(saved), repeated = restarted(saved)
+  for id in ["a", "b", "c"] { crashed.watch(id, march(15)) }
+  for id in ["c", "b", "a"] { repeated.watch(id, march(15)) }
+  jobs = run(edit crashed, [march(16)])
+  expect jobs.size == 3 and run(edit repeated, [march(16)]) == jobs
 }

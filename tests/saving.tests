@@ -39,10 +39,10 @@ test "the saved form has the progress, the failure and the calibration" {
     == `{"instruments":{"scale":{"due":"2027-03-01",`
       + `"done":[{"action":"notify_owner","on":"2027-03-02"}],`
       + `"failure":{"action":"copy_manager","since":"2027-03-03","reason":"no manager"},`
-      + `"replaced_dues":[]},`
+      + `"replaced_dues":[],"ladder_number":0},`
       + `"oven":{"due":"2027-03-01","done":[],`
-      + `"last_calibration":{"on":"2027-03-01","settled_due":"2027-03-01"},"replaced_dues":[]}},`
-      + `"keeps_quarantines":true}`
+      + `"last_calibration":{"on":"2027-03-01","settled_due":"2027-03-01"},"replaced_dues":[],`
+      + `"ladder_number":0}},"keeps_quarantines":true,"first_ladder_number":0}`
 
   expect json.encode(json.decode_saved<Watchlist>(saved)) == saved
 }
