@@ -80,6 +80,38 @@ test "a calibration that was recorded before the quarantine doesn't count, nor d
   expect watchlist.quarantined(march(29)) == [held("a")]
 }
 
+test "last year's certificate doesn't make an instrument ready, even after an extension" {
+  last_year = date("2026-03-15")
+  var watchlist = in_quarantine(["a"])
+  watchlist.watch("a", last_year)
+  watchlist.record_calibration("a", date("2026-03-10"), due: last_year)
+  for due in [march(15), april(30)] { watchlist.watch("a", due) }
+  if each(false, true) {
+    watchlist = json.decode_saved<Watchlist>(saved_with_old_certificate)
+  }
+
+  expect run(edit watchlist, [march(30)]) == []
+  expect watchlist.quarantined(march(30)) == [held("a")]
+
+  watchlist.record_calibration("a", march(31), due: april(30))
+  expect run(edit watchlist, [march(31)]) == ["a release 2027-03-15 succeeded"]
+}
+
+// An earlier version of the package wrote this after the same calls.
+const saved_with_old_certificate = `{"instruments":{"a":{"due":"2027-04-30","done":[],`
+  + `"last_calibration":{"on":"2026-03-10","settled_due":"2026-03-15"},`
+  + `"replaced_dues":["2027-03-15"],`
+  + `"quarantine":{"since":"2027-03-26","due":"2027-03-15","is_recalibrated":true}}},`
+  + `"keeps_quarantines":true}`
+
+test "any calibration that settles the quarantine's due date will do, however it settles it" {
+  (on, due) = each((march(10), march(15)), (march(29), march(1)), (march(10), april(30)))
+  var watchlist = in_quarantine(["a"])
+  watchlist.watch("a", due)
+  watchlist.record_calibration("a", on, due)
+  expect run(edit watchlist, [march(29)]) == ["a release 2027-03-15 succeeded"]
+}
+
 test "a second quarantine keeps the first day, and needs another calibration" {
   var watchlist = in_quarantine(["a"])
   watchlist.record_calibration("a", march(29), due: march(15))
