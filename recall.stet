@@ -8,7 +8,7 @@ must only panic explicitly
 import time { Date }
 
 import ./steps { Releaser, Step, call_handler, call_releaser }
-import ./watched { fresh_quarantine, may_release, with_failure }
+import ./watched { fresh_quarantine, is_settled, may_release, with_failure }
 import ./workdays
 
 pub type Calendar = workdays.Calendar
@@ -260,6 +260,8 @@ pub fn Ladder.run_due(self, edit watchlist: Watchlist, today: Date) -> List<Atte
     is_ready_job(job, old watchlist, today) and not has_tried_release(job.id)
   }
 
+  claim before call_releaser(job, _) { has_settled_quarantine(old watchlist, job.id) }
+
   // Every step is judged by the day that was given, so none runs before its delay has passed.
   claim before Ladder.run_next(_, _, _, day) { day == today }
 
@@ -420,6 +422,9 @@ pub fn Ladder.run_next(self, edit watchlist: Watchlist, id: Str, today: Date) ->
   claim before call_releaser(_, _) {
     was is some(instrument) and instrument.quarantine is not none and not @is_due(instrument, today)
   }
+
+  // Nor is anything unlocked until a calibration has dealt with what it was locked for.
+  claim before call_releaser(job, _) { has_settled_quarantine(old watchlist, job.id) }
 
   claim counts_only_successes(old watchlist, watchlist)
   claim adds_only_today(old watchlist, watchlist, today)
@@ -708,6 +713,13 @@ spec fn is_ready_job(job: Job, watchlist: Watchlist, today: Date) -> Bool {
     and may_release(instrument, today)
     and instrument.quarantine?.due == job.due
     and instrument.quarantine?.ladder_number == job.ladder_number
+}
+
+// The due date for which the instrument was last quarantined is settled.
+spec fn has_settled_quarantine(watchlist: Watchlist, id: Str) -> Bool {
+  watchlist.get(id) is some(instrument)
+    and instrument.quarantine is some(quarantine)
+    and is_settled(instrument.last_calibration, quarantine.due)
 }
 
 // A quarantine changes if its step succeeds or its release is tried, and in no other way.

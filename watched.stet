@@ -430,7 +430,7 @@ internal fn Watchlist.record_outcome(
 
 // The due dates that a calibration deals with. The claims use this and not `has_settled`, so that a
 // slip there can't change them too.
-spec fn is_settled(last: Calibration?, due: Date) -> Bool {
+pub spec fn is_settled(last: Calibration?, due: Date) -> Bool {
   last is some(calibration)
     and (due.day_number() <= calibration.on.day_number()
       or due == calibration.settled_due
