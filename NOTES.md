@@ -13,7 +13,7 @@ None.
 7. A calibration never stops the ladder of a later due date than the one that it's for, unless that date is on or before the day of the calibration.
 8. A due date that a calibration has settled is never chased again, unless the instrument is removed. It can't be reused, however many calibrations later, so the lab has to choose another day.
 9. A refused call changes nothing and calls no handler.
-10. The release handler is only ever called for an instrument that's ready. That's one in quarantine, with a calibration recorded since its quarantine step last succeeded, whose latest calibration is dated that day or earlier, and that isn't overdue.
+10. The release handler is only ever called for an instrument that's ready. That's one in quarantine, with a calibration recorded since its quarantine step last succeeded, whose due date at that success is settled, whose latest calibration is dated that day or earlier, and that isn't overdue.
 11. An instrument is never released on a day when it's overdue, even by hand. It's overdue when the day is after its due date, and no calibration has settled that date.
 12. A quarantine begins when the quarantine step succeeds, and ends only by a successful release, a release by hand or removal.
 13. Once released, an instrument isn't released again until its quarantine step succeeds again, even after a restart.

@@ -96,6 +96,7 @@ The due date that you name is believed, however long before it the calibration w
 **An instrument is in quarantine** from the day that its quarantine step succeeds, until it's released or removed. A new due date, a calibration, a changed ladder or a restart doesn't end that, and if the step succeeds again, it keeps its first day. It's *ready* for release on a day when all of these hold:
 
 - A calibration has been recorded since its quarantine step last succeeded. It may be dated before that, as certificates arrive late.
+- A calibration has settled the due date for which that step last succeeded. So last year's certificate isn't enough.
 - Its latest calibration is dated that day or earlier.
 - It isn't overdue. It's overdue when the day is after its due date, and no calibration has settled that date.
 
@@ -157,6 +158,7 @@ The due date that you name is believed, however long before it the calibration w
 **Quarantine and release**
 
 - A quarantine begins only when the quarantine step succeeds. It keeps its first day, and ends only by a successful release, a release by hand or removal. So once released, an instrument isn't released again until that step succeeds again.
+- The release handler is never called until the due date for which the instrument was last quarantined is settled.
 - A run calls the release handler exactly once for each of its instruments that's ready, and for no other. A success ends the quarantine, and a failure is kept with its first day and latest reason.
 - A release by hand is refused exactly if the id is unknown, the instrument isn't in quarantine, it's overdue on that day or the day is too early, with the first of those errors that fits. Otherwise it ends the quarantine, and changes nothing else.
 - A day is too early if it's before the quarantine step succeeded for the current due date. **That has a gap if the due date was changed and changed back,** since the step's day is then forgotten. If the latest quarantine was for that due date, a day is too early only if it's before the first day in quarantine, or on or before the due date. If it was for another, no day is too early.

@@ -24,6 +24,7 @@ pub fn Instrument.is_ready(self, day: Date) -> Bool {
 
   @quarantine is some(quarantine)
     and quarantine.is_recalibrated
+    and @has_settled(quarantine.due)
     and @last_calibration is some(calibration)
     and calibration.on <= day
     and not @is_overdue(day)
@@ -170,7 +171,9 @@ spec fn precedes_quarantine(instrument: Instrument, day: Date) -> Bool {
 }
 
 pub spec fn may_release(instrument: Instrument, day: Date) -> Bool {
-  instrument.quarantine?.is_recalibrated == true
+  instrument.quarantine is some(quarantine)
+    and quarantine.is_recalibrated
+    and is_settled(instrument.last_calibration, quarantine.due)
     and instrument.last_calibration is some(latest)
     and latest.on.day_number() <= day.day_number()
     and not is_past_due(instrument, day)

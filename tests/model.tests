@@ -63,6 +63,8 @@ fn Modeled.since_last_quarantine(self) -> [Happening] {
 
 fn Modeled.is_ready(self, day: Int) -> Bool {
   @since_last_quarantine().has(:calibrated)
+    and @quarantines().last() is some((_, due))
+    and @is_settled(due)
     and @calibrated_on is some(on)
     and on <= day
     and not @is_overdue(day)
