@@ -202,6 +202,47 @@ test "changing the due date and changing it back doesn't let a release be backda
   expect twice.record_release("a", april(each(1, 30))) fails :before_quarantine("a", may(1))
 }
 
+test "a release by hand can't predate the last quarantine, whatever the due date is now" {
+  var watchlist = quarantined_twice()
+  watchlist.watch("a", march(15))
+  expect watchlist.record_release("a", march(10)) fails :before_quarantine("a", may(13))
+  expect watchlist.quarantined(may(14)) == [held("a")]
+
+  watchlist.watch("a", date("2027-06-30"))
+  watchlist = restarted(watchlist)
+  expect watchlist.record_release("a", may(12)) fails :before_quarantine("a", may(13))
+  watchlist.record_release("a", may(13))
+  expect watchlist.quarantined(may(14)) == []
+}
+
+// An earlier version of the package wrote these, before and after it was given another due date.
+const saved_with_step = `{"instruments":{"a":{"due":"2027-04-30","done":[`
+  + `{"action":"notify_owner","on":"2027-05-03"},{"action":"copy_manager","on":"2027-05-06"},`
+  + `{"action":"quarantine","on":"2027-05-13"}],"replaced_dues":["2027-03-15"],`
+  + `"quarantine":{"since":"2027-03-26","due":"2027-04-30","is_recalibrated":false}}},`
+  + `"keeps_quarantines":true}`
+
+const saved_without_step = `{"instruments":{"a":{"due":"2027-06-30","done":[],`
+  + `"replaced_dues":["2027-03-15","2027-04-30"],`
+  + `"quarantine":{"since":"2027-03-26","due":"2027-04-30","is_recalibrated":false}}},`
+  + `"keeps_quarantines":true}`
+
+test "an older save gives the day of its last quarantine, or else the earliest that it could be" {
+  (saved, id, earliest) = each(
+    (saved_with_step, "a", may(13)),
+    (saved_without_step, "a", may(1)),
+    (saved_with_old_certificate, "a", march(26)),
+    (old_save, "b", march(26)),
+  )
+
+  var watchlist = json.decode_saved<Watchlist>(saved)
+  watchlist.watch(id, date("2027-06-30"))
+  if each(false, true) { watchlist = restarted(watchlist) }
+  too_early = earliest.plus_days(-1) else panic("it's in 2027")
+  expect watchlist.record_release(id, too_early) fails :before_quarantine(id, earliest)
+  expect watchlist.record_release(id, earliest) succeeds
+}
+
 // This is the way to recover that README.md gives.
 test "a quarantine from a run with a wrong clock can be taken off the list" {
   var watchlist = watching(["a"], march(15))
