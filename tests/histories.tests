@@ -1,7 +1,9 @@
 // Makes calls in any order and with any dates, as stale rows and wrong clocks would, and judges the
 // package by a plain list of what has happened. The few dates make them return and tie often.
 
-import recall { Action, Attempt, Calendar, FutureSuccess, Ladder, StepFailed, Watchlist }
+import recall {
+  Action, Attempt, Calendar, FutureSuccess, Ladder, StepFailed, WatchError, Watchlist,
+}
 import runs
 import time { Date }
 
@@ -108,6 +110,43 @@ test "two jobs are equal exactly when they have the same action and the same cau
         is_retry = attempt.job.action == earlier.job.action
           and cause(history, at, attempt) == cause(history, earlier_at, earlier)
         expect (attempt.job == earlier.job) == is_retry
+      }
+    },
+  )
+}
+
+// The days on which the quarantine step has succeeded since the instrument was last set free.
+fn quarantine_days(history: [Event], id: Str) -> List<Date> {
+  var days = List<Date>()
+  for event in history.filter(event => event.id == id) {
+    if event.what is :released_by_hand | :removed or event.is_success_of(:release) { days.clear() }
+    if event.what is :tried(_, on) and event.is_success_of(:quarantine) { days.push(on) }
+  }
+
+  days
+}
+
+// Tries a release on a copy of the watchlist.
+fn refusal(take watchlist: Watchlist, id: Str, on: Date) -> WatchError? {
+  watchlist.record_release(id, on) catch problem { return problem }
+  none
+}
+
+test "a release by hand is too early exactly when it's before the last quarantine" (turns: Turns) {
+  play(
+    turns,
+    (watchlist, history) => for id in watchlist.ids() {
+      last = quarantine_days(history, id).last() else continue
+      instrument = watchlist.get(id) else panic("it's one of the ids")
+      for on in march(1).through(march(10)) {
+        expect refusal(watchlist, id, on)
+          == if instrument.due < on and not instrument.is_calibrated() {
+            WatchError.overdue(id, instrument.due)
+          } else if on < last {
+            WatchError.before_quarantine(id, last)
+          } else {
+            none
+          }
       }
     },
   )
