@@ -21,7 +21,7 @@ None.
 15. On and after the deadline's day, a run takes the quarantine step first, if the notice has succeeded and the quarantine step hasn't since the ladder began. While it fails, it holds up the other steps. The deadline is counted like the first step's delay, and does nothing on a ladder with no quarantine step.
 16. A deadline changes no run before its day.
 17. A step that's overtaken isn't lost, and isn't done until its handler succeeds. The ladder goes on from the first step that it hasn't done.
-18. An instrument that's quarantined for its current due date can't be released by hand on a day before that step succeeded.
+18. A release by hand is never dated before the quarantine step's last known success, whatever the due date was then or is now. That's the success that happened last, even if a wrong clock gave an earlier one a later day.
 19. Two jobs are equal exactly when they're for the same step of the same instrument's ladder, or are both releases after the same success of its quarantine step. So a retry always has the same job, and no two ladders share one, even across saves and removals.
 
 ## Other rules
@@ -35,7 +35,6 @@ None.
 - If the ladder is changed, an instrument goes on from the first step that it hasn't done, even one that was added before steps that it has. That step's delay counts from the instrument's latest success. If a failing step is dropped, its `failure` stays until the next attempt, calibration or due date.
 - A deadline doesn't hurry the notice, or a step before it. If the notice succeeds on or after the deadline's day, `run_due` quarantines the instrument in the same run.
 - An instrument has one `failure`, which is its latest attempt's. So a quarantine that overtakes a failing step clears or replaces that step's, and if the step fails again, its `since` starts again.
-- A due date that's changed and changed back forgets the day that its quarantine step succeeded. A release by hand is then refused if it's dated before the first day in quarantine, or on or before that due date.
 - A ladder with a release handler releases whatever is ready, even if it has no quarantine step, or no steps at all.
 - A failed release is kept apart from a step's `failure`, so a calibration or a new due date doesn't clear it.
 - A released instrument is quarantined again if a ladder reaches that step again. That quarantine has a new first day.

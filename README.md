@@ -102,7 +102,7 @@ The due date that you name is believed, however long before it the calibration w
 
 **Every run releases the instruments that are ready,** with no delay, even on a closed day. With no release handler, they wait. The `Job` has the action `:release`, which `add_step` refuses, and the due date and ladder number for which the quarantine step last succeeded, so it's the same on every retry. If the handler fails, the instrument stays in quarantine, and each later run tries again while it's ready. The list has the first day of failure and the latest reason, until it's released or its quarantine step succeeds again.
 
-**A release by hand** needs no calibration, calls no handler and leaves the ladder's progress alone. It fails with `:unknown_instrument`, then `:not_in_quarantine`, then `:overdue` if the instrument is overdue on the day that you give, and then `:before_quarantine` if that's before the day that the quarantine step succeeded for its current due date. So to grant an extension, `watch` the new due date first. If a due date was changed and changed back, that last check has a gap, which is under "What's proved".
+**A release by hand** needs no calibration, calls no handler and leaves the ladder's progress alone. It fails with `:unknown_instrument`, then `:not_in_quarantine`, then `:overdue` if the instrument is overdue on the day that you give, and then `:before_quarantine` if that's before the day that the quarantine step last succeeded, whatever the due date was then or is now. That error gives the day. To grant an extension, `watch` the new due date first. An older save has forgotten that day if the instrument had been given another due date. Then the later of its first day in quarantine and the day after the due date for which the step last succeeded is used instead.
 
 **The list can't have a quarantine that's been forgotten:**
 
@@ -113,7 +113,7 @@ The due date that you name is believed, however long before it the calibration w
 
 - If this run's date is wrong, mend the clock and run again.
 - If an earlier run's was, start the named instrument's ladder again: `watch` it with 9999-12-31, and then with its real due date. Repeat that until the run is accepted. Removing it and watching it again also works, but forgets its calibrations, settled dates and quarantine.
-- The wrong run's handlers did run, so withdraw any notice or quarantine that shouldn't have happened. To take such a quarantine off the list, call `record_release` while the instrument is due on 9999-12-31.
+- The wrong run's handlers did run, so withdraw any notice or quarantine that shouldn't have happened. To take such a quarantine off the list, call `record_release` while the instrument is due on 9999-12-31, and date it no earlier than the wrong run.
 
 **Saving is your job.** Read a save with `json.decode_saved`, since `json.decode` skips a misspelled name, and so can lose a calibration. If the program crashes or a handler panics before you've saved the watchlist, the steps and releases since the last save run again. So make handlers safe to repeat, with the `Job` as an idempotency key. In a long run, call `run_next` in a loop to save and to record calibrations between steps. Let only one process at a time work on a saved watchlist.
 
@@ -161,7 +161,7 @@ The due date that you name is believed, however long before it the calibration w
 - The release handler is never called until the due date for which the instrument was last quarantined is settled.
 - A run calls the release handler exactly once for each of its instruments that's ready, and for no other. A success ends the quarantine, and a failure is kept with its first day and latest reason.
 - A release by hand is refused exactly if the id is unknown, the instrument isn't in quarantine, it's overdue on that day or the day is too early, with the first of those errors that fits. Otherwise it ends the quarantine, and changes nothing else.
-- A day is too early if it's before the quarantine step succeeded for the current due date. **That has a gap if the due date was changed and changed back,** since the step's day is then forgotten. If the latest quarantine was for that due date, a day is too early only if it's before the first day in quarantine, or on or before the due date. If it was for another, no day is too early.
+- A day is too early if it's before the quarantine step last succeeded, and the error gives that day. If an older save had forgotten it, a day is too early if it's before the first day in quarantine, or on or before the due date for which the step last succeeded.
 - The quarantine list has just the instruments that are in quarantine, each with its first day, whether it's ready and its failure.
 
 **Refusals**
@@ -187,4 +187,4 @@ A saved watchlist is refused as it's read if it has a quarantine step with no no
 - That the job above refuses a save with a name that it doesn't know, runs no step and leaves the file as it is.
 - That each call stays quick with 300,000 instruments.
 
-The tests also compare the ladder with a simple model, over generated months of closures, deadlines, failures, calibrations and releases, and compare the refused due dates with a plain list of calibrations and due dates. Over generated histories with stale rows, removals, restarts and wrong clocks, they compare every pair of jobs.
+The tests also compare the ladder with a simple model, over generated months of closures, deadlines, failures, calibrations and releases, and compare the refused due dates with a plain list of calibrations and due dates. Over generated histories with stale rows, removals, restarts and wrong clocks, they compare every pair of jobs, and try a release by hand on every day.

@@ -3,14 +3,16 @@
 part of watched
 
 // This outlasts the ladder that led to it. `since` is the first day in quarantine. `due` and
-// `ladder_number` are those for which the quarantine step last succeeded. `is_recalibrated` says
-// whether a calibration has been recorded since then. Dates can't, as certificates arrive late.
+// `ladder_number` are those for which the quarantine step last succeeded, and `last_success` is the
+// day that it did, unless an older save had forgotten that. `is_recalibrated` says whether a
+// calibration has been recorded since then. Dates can't say that, as certificates arrive late.
 pub data Quarantine {
   since: Date,
   due: Date,
   is_recalibrated: Bool = false,
   failure: ReleaseFailure? = none,
   ladder_number: Int = 0,
+  last_success: Date? = none,
 }
 
 // A release that has failed on every attempt from the day `since`, with the latest one's reason.
@@ -30,36 +32,36 @@ pub fn Instrument.is_ready(self, day: Date) -> Bool {
     and not @is_overdue(day)
 }
 
-// The day that the quarantine step succeeded for the current due date, if it has. A date that was
-// changed and changed back has lost its done steps, so then this is the earliest that it could be.
-fn Instrument.earliest_release(self) -> Date? {
-  claim every day: Date {
-    precedes_quarantine(self, day) == (result is some(earliest) and day.is_before(earliest))
-  }
+// The day that the quarantine step last succeeded, or if that isn't known, the earliest that it
+// could be.
+fn Quarantine.earliest_release(self) -> Date {
+  claim every day: Date { precedes_quarantine(self, day) == day.is_before(result) }
 
-  if @done.first_where(success => success.action == :quarantine) is some(step) { return step.on }
-  quarantine = try @quarantine
-  if quarantine.due != @due { return none }
-  max(quarantine.since, try @due.plus_days(1))
+  if @last_success is some(day) { return day }
+  if @due.plus_days(1) is some(first_overdue) { max(@since, first_overdue) } else { @since }
 }
 
 // Records that staff released an instrument by hand, such as after granting an extension. That
-// needs no calibration, and leaves the ladder's progress alone. It refuses a day before the
+// needs no calibration, and leaves the ladder's progress alone. It refuses a day before the last
 // quarantine, or an overdue instrument could leave the list with no step left to chase it.
 pub fn Watchlist.record_release(edit self, id: Str, on: Date) fails WatchError {
   claim match (old self).get(id) {
     none => fails :unknown_instrument(named) and named == id
-    some(was) => if was.quarantine is none {
-      fails :not_in_quarantine(named) and named == id
-    } else if is_past_due(was, on) {
-      fails :overdue(named, due) and named == id and due == was.due
-    } else if precedes_quarantine(was, on) {
-      fails :before_quarantine(named, earliest)
-        and named == id
-        and on < earliest
-        and not precedes_quarantine(was, earliest)
-    } else {
-      succeeds and @get(id) == Instrument { ..was, quarantine: none }
+    some(was) => match was.quarantine {
+      none => fails :not_in_quarantine(named) and named == id
+      some(quarantine) => if is_past_due(was, on) {
+        fails :overdue(named, due) and named == id and due == was.due
+      } else if precedes_quarantine(quarantine, on) {
+        fails :before_quarantine(named, earliest)
+          and named == id
+          and on < earliest
+          and not precedes_quarantine(quarantine, earliest)
+          and every day: Date {
+            if day < earliest { precedes_quarantine(quarantine, day) }
+          }
+      } else {
+        succeeds and @get(id) == Instrument { ..was, quarantine: none }
+      }
     }
   }
 
@@ -74,12 +76,9 @@ pub fn Watchlist.record_release(edit self, id: Str, on: Date) fails WatchError {
 
   edit entry = @entries.get(id) else fail :unknown_instrument(id)
   edit instrument = entry.instrument
-  if instrument.quarantine is none { fail :not_in_quarantine(id) }
+  earliest = instrument.quarantine?.earliest_release() else fail :not_in_quarantine(id)
   if instrument.is_overdue(on) { fail :overdue(id, instrument.due) }
-  if instrument.earliest_release() is some(earliest) and on.is_before(earliest) {
-    fail :before_quarantine(id, earliest)
-  }
-
+  if on.is_before(earliest) { fail :before_quarantine(id, earliest) }
   instrument.quarantine = none
 }
 
@@ -137,17 +136,21 @@ pub fn Watchlist.quarantined(self, day: Date) -> List<Quarantined> {
   })
 }
 
-// An older save only has a quarantine among its done steps. No step runs for a due date that's
-// settled, so if it's settled now, a calibration was recorded after the quarantine.
-fn Instrument.recover_quarantine(edit self) {
-  if @done.first_where(success => success.action == :quarantine) is some(step) {
+// The oldest saves only have a quarantine among their done steps. No step runs for a due date
+// that's settled, so if it's settled now, a calibration was recorded after the quarantine. Later
+// ones keep the quarantine, but may only have its day among those steps, which `watch` clears.
+fn Instrument.recover_quarantine(edit self, is_kept: Bool) {
+  day = @done.first_where(success => success.action == :quarantine)?.on else return
+  if not is_kept {
     @quarantine = Quarantine {
-      since: step.on,
+      since: day,
       due: @due,
       is_recalibrated: @is_calibrated(),
       ladder_number: @ladder_number,
     }
   }
+
+  if edit @quarantine is some(quarantine) { quarantine.last_success = day }
 }
 
 // The claims use these three and not the code's own tests, so that a slip there can't change them
@@ -157,16 +160,13 @@ spec fn is_past_due(instrument: Instrument, day: Date) -> Bool {
     and not is_settled(instrument.last_calibration, instrument.due)
 }
 
-// The day is known to be before the quarantine step's success for the current due date. No step
-// succeeds before the first day after its due date.
-spec fn precedes_quarantine(instrument: Instrument, day: Date) -> Bool {
-  if instrument.has_done(:quarantine) {
-    any success in instrument.done { success.action == :quarantine and day < success.on }
+// The day is known to be before the quarantine step last succeeded. No step succeeds before the
+// first day after its due date.
+spec fn precedes_quarantine(quarantine: Quarantine, day: Date) -> Bool {
+  if quarantine.last_success is some(last) {
+    day < last
   } else {
-    instrument.quarantine is some(quarantine)
-      and quarantine.due == instrument.due
-      and quarantine.due.plus_days(1) is some(first_overdue)
-      and (day < quarantine.since or day < first_overdue)
+    day < quarantine.since or (quarantine.due.plus_days(1) is some(overdue) and day < overdue)
   }
 }
 
@@ -185,6 +185,7 @@ pub spec fn fresh_quarantine(was: Instrument, today: Date) -> Quarantine {
     since: was.quarantine?.since else today,
     due: was.due,
     ladder_number: was.ladder_number,
+    last_success: today,
   }
 }
 
@@ -200,15 +201,21 @@ spec fn keeps_quarantines(first: Watchlist, second: Watchlist) -> Bool {
   }
 }
 
-// An older save's instrument is read as it was saved, apart from the quarantine that it's given.
-spec fn is_recovered_from(saved: Instrument, loaded: Instrument) -> Bool {
-  if saved.has_done(:quarantine) {
+// An instrument is read as it was saved, apart from what its done steps say of its quarantine.
+spec fn is_recovered_from(saved: Instrument, loaded: Instrument, is_kept: Bool) -> Bool {
+  if saved.has_done(:quarantine) and (not is_kept or saved.quarantine is not none) {
     loaded == Instrument { ..saved, quarantine: loaded.quarantine }
       and loaded.quarantine is some(quarantine)
-      and saved.done.has(Success { action: :quarantine, on: quarantine.since })
-      and quarantine.due == saved.due
-      and quarantine.ladder_number == saved.ladder_number
-      and quarantine.is_recalibrated == is_settled(saved.last_calibration, saved.due)
+      and quarantine.last_success is some(day)
+      and saved.done.has(Success { action: :quarantine, on: day })
+      and if is_kept and saved.quarantine is some(kept) {
+        quarantine == Quarantine { ..kept, last_success: day }
+      } else {
+        quarantine.since == day
+          and quarantine.due == saved.due
+          and quarantine.ladder_number == saved.ladder_number
+          and quarantine.is_recalibrated == is_settled(saved.last_calibration, saved.due)
+      }
   } else {
     loaded == saved
   }

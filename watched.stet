@@ -98,6 +98,7 @@ fn Instrument.record_outcome(edit self, action: Action, today: Date, outcome: Ou
           since: @quarantine?.since else today,
           due: @due,
           ladder_number: @ladder_number,
+          last_success: today,
           is_recalibrated: false,
           failure: none,
         }
@@ -140,6 +141,13 @@ WatchError is Shown {
 
 // A Map can only remove an entry quickly by moving another, so `arrival` keeps the order.
 type Entry { instrument: Instrument, arrival: Int }
+  // A quarantine has the day of a step that's done. This isn't on Instrument, as older saves break
+  // it.
+  claim if @instrument.quarantine is some(quarantine) {
+    every success in @instrument.done {
+      if success.action == :quarantine { quarantine.last_success == success.on }
+    }
+  }
 
 // Each instrument counts its own ladders, so if calls are repeated after a crash, the order of the
 // due dates that they give can't change a job. One that's added starts at `first_ladder_number`,
@@ -191,19 +199,20 @@ pub Watchlist is StandIn {
 
   fn from_stand_in(take saved: SavedWatchlist) -> Watchlist? {
     claim result is some(loaded) and every id: Text {
-      if not saved.keeps_quarantines and saved.instruments.get(id) is some(was) {
-        loaded.get(id) is some(now) and is_recovered_from(was, now)
+      if saved.instruments.get(id) is some(was) {
+        loaded.get(id) is some(now) and is_recovered_from(was, now, saved.keeps_quarantines)
       } else {
-        loaded.get(id) == saved.instruments.get(id)
+        loaded.get(id) is none
       }
     }
 
     claim result?.first_ladder_number == saved.first_ladder_number
 
     var entries = Map<Text, Entry>()
-    for id, instrument in saved.instruments {
+    for id, was in saved.instruments {
+      var instrument = was
+      instrument.recover_quarantine(is_kept: saved.keeps_quarantines)
       entries[id] = Entry { instrument, arrival: entries.size }
-      if not saved.keeps_quarantines { entries[id].instrument.recover_quarantine() }
     }
 
     Watchlist {

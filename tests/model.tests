@@ -185,9 +185,7 @@ fn apply(event: Event, today: Int, edit watchlist: Watchlist, edit model: List<M
         expect watchlist.record_release(name.name, on) fails :not_in_quarantine(..)
       } else if modeled.is_overdue(today + shift) {
         expect watchlist.record_release(name.name, on) fails :overdue(..)
-      } else if modeled.quarantines().last() is some((day, due))
-          and due == modeled.due
-          and today + shift < day {
+      } else if modeled.quarantines().last() is some((day, _)) and today + shift < day {
         expect watchlist.record_release(name.name, on) fails :before_quarantine(
           name.name,
           date_of(day),

@@ -179,7 +179,7 @@ fn quarantined_twice() -> Watchlist {
   watchlist
 }
 
-test "a release by hand is judged by the current due date's quarantine, and not by the first" {
+test "a release by hand is judged by the last quarantine, and not by the first" {
   var watchlist = restarted(quarantined_twice())
   expect watchlist.record_release("a", april(1)) fails :before_quarantine("a", may(13))
 
@@ -199,7 +199,7 @@ test "changing the due date and changing it back doesn't let a release be backda
 
   var twice = quarantined_twice()
   for due in [may(31), april(30)] { twice.watch("a", due) }
-  expect twice.record_release("a", april(each(1, 30))) fails :before_quarantine("a", may(1))
+  expect twice.record_release("a", april(each(1, 30))) fails :before_quarantine("a", may(13))
 }
 
 test "a release by hand can't predate the last quarantine, whatever the due date is now" {
@@ -250,7 +250,9 @@ test "a quarantine from a run with a wrong clock can be taken off the list" {
   expect watchlist.quarantined(march(17)).map(row => row.since) == [date("2072-05-16")]
 
   watchlist.watch("a", date("9999-12-31"))
-  watchlist.record_release("a", march(17))
+  wrong_day = date("2072-05-16")
+  expect watchlist.record_release("a", march(17)) fails :before_quarantine("a", wrong_day)
+  watchlist.record_release("a", wrong_day)
   watchlist.watch("a", march(15))
   expect watchlist.quarantined(march(17)) == []
   expect run(edit watchlist, [march(17)]) == ["a notify_owner 2027-03-15 succeeded"]
