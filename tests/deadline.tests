@@ -221,3 +221,19 @@ test "a run whose clock has gone back is refused, even if it's past the deadline
 
   expect Lab.quarantine never called
 }
+
+test "a real quarantine replaces a wrong clock's as the first day on the list" {
+  runs.keeping(() => {
+    ladder = with_deadline(10)
+    due = date("2027-09-15")
+    real_day = date("2027-09-30")
+    var watchlist = watching(["a"], due)
+    expect run(ladder, edit watchlist, date("2072-03-16"))
+      == ["a notify_owner succeeded", "a quarantine succeeded"]
+
+    for next in [date("9999-12-31"), due] { watchlist.watch("a", next) }
+    expect run(ladder, edit watchlist, date("2027-09-16")) == ["a notify_owner succeeded"]
+    expect run(ladder, edit watchlist, real_day) == ["a quarantine succeeded"]
+    expect watchlist.quarantined(real_day).map(row => row.since) == [real_day]
+  })
+}

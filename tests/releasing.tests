@@ -296,6 +296,15 @@ test "a failed release is retried with the same job, through a new due date and 
   expect next_step(watchlist, "a") == NextStep { action: :notify_owner, on: date("2028-03-31") }
 }
 
+test "a release that fails again on an earlier day has been failing since that day" {
+  var watchlist = in_quarantine(["a"])
+  watchlist.record_calibration("a", march(29), due: march(15))
+  for reason in ["offline", "busy", "locked"] { Lab.release.answer_next(:refused(reason)) }
+  _ = run(edit watchlist, [date("2072-03-16"), march(29), march(30)])
+  failure = ReleaseFailure { since: march(29), reason: "locked" }
+  expect watchlist.quarantined(march(30)) == [Quarantined { ..ready("a"), failure }]
+}
+
 test "a release is for the due date of the latest quarantine, and waits for the calibration's day" {
   var watchlist = in_quarantine(["a"])
   watchlist.watch("a", april(30))

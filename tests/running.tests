@@ -267,6 +267,19 @@ test "runs are refused after one with a wrong clock, until its instruments are d
   })
 }
 
+test "a step that fails again on an earlier day has been failing since that day" {
+  for _ in 0..3 { Lab.notify.answer_next(:down) }
+  runs.keeping(() => {
+    var watchlist = watching(["b"], march(15))
+    for day in [date("2072-03-16"), march(16), march(17)] {
+      _ = usual_ladder([0, 3, 5]).run_due(edit watchlist, day)
+    }
+
+    expect watchlist.get("b")?.failure
+      == Failure { action: :notify_owner, since: march(16), reason: "no mail" }
+  })
+}
+
 test "a refused run does nothing for an instrument that comes before the one that it names" {
   runs.keeping(() => {
     ladder = usual_ladder([0, 1, 1])
