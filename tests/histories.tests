@@ -151,3 +151,43 @@ test "a release by hand is too early exactly when it's before the last quarantin
     },
   )
 }
+
+// The days of the attempts at this action that have failed since `has_ended` last held of an event.
+fn failure_days(
+  history: [Event],
+  id: Str,
+  action: Action,
+  has_ended: fn(Event) -> Bool,
+) -> List<Date> {
+  var days = List<Date>()
+  for event in history.filter(event => event.id == id) {
+    if event.what is :tried(attempt, on)
+        and attempt.job.action == action
+        and attempt.outcome is :failed(_) {
+      days.push(on)
+    } else if has_ended(event) {
+      days.clear()
+    }
+  }
+
+  days
+}
+
+test "a quarantine or a failure is dated from the earliest day that it has had" (turns: Turns) {
+  play(
+    turns,
+    (watchlist, history) => for id in watchlist.ids() {
+      instrument = watchlist.get(id) else panic("it's one of the ids")
+      expect instrument.quarantine?.since == quarantine_days(history, id).min()
+      if instrument.quarantine is some(quarantine) {
+        expect quarantine.failure?.since
+          == failure_days(history, id, :release, event => event.is_success_of(:quarantine)).min()
+      }
+
+      if instrument.failure is some(failure) {
+        expect failure.since
+          == failure_days(history, id, failure.action, event => event.what is :ladder_began).min()
+      }
+    },
+  )
+}
