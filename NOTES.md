@@ -1,7 +1,7 @@
 # Notes
 
 ## Open questions
-None.
+- Should loading mend a first day that a wrong clock left in an older save? If an earlier version recorded the real quarantine, the instrument is still listed since the wrong day, until it's released or quarantined again. The ticket asks nothing of older saves there, so they're read as they were written.
 
 ## Rules that must always hold
 1. Adding n working days to a date gives a working day, with exactly n working days between the start and the result. The start is counted and the result isn't, so Friday + 1 and Saturday + 0 are Monday, and Saturday + 1 is Tuesday.
@@ -23,6 +23,7 @@ None.
 17. A step that's overtaken isn't lost, and isn't done until its handler succeeds. The ladder goes on from the first step that it hasn't done.
 18. A release by hand is never dated before the quarantine step's last known success, whatever the due date was then or is now. That's the success that happened last, even if a wrong clock gave an earlier one a later day.
 19. Two jobs are equal exactly when they're for the same step of the same instrument's ladder, or are both releases after the same success of its quarantine step. So a retry always has the same job, and no two ladders share one, even across saves and removals.
+20. If the quarantine step succeeds on a day before the first day in quarantine, that day becomes the first. So does an earlier day on which a step or a release fails again.
 
 ## Other rules
 - Instrument ids are compared exactly, so `Scale` isn't `scale`. Recording a calibration for an id that isn't watched fails, and so does removing it.

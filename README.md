@@ -93,14 +93,14 @@ The due date that you name is believed, however long before it the calibration w
 
 **A calibration also settles earlier due dates:** each one that the instrument has had since it was watched, if it's before the one that the calibration is for. `watch` refuses a settled date, and any on or before a calibration, so a stale register row can't bring one back. Nothing else is settled, since a lab may shorten an interval or return to a later date that it withdrew. So a stale row with such a later date, or with a date that the package was never given, does start a ladder. A save that has no `replaced_dues` opens with no replaced dates known.
 
-**An instrument is in quarantine** from the day that its quarantine step succeeds, until it's released or removed. A new due date, a calibration, a changed ladder or a restart doesn't end that, and if the step succeeds again, it keeps its first day. It's *ready* for release on a day when all of these hold:
+**An instrument is in quarantine** from the day that its quarantine step succeeds, until it's released or removed. A new due date, a calibration, a changed ladder or a restart doesn't end that, and if the step succeeds again, the earlier of the two days is its first. It's *ready* for release on a day when all of these hold:
 
 - A calibration has been recorded since its quarantine step last succeeded. It may be dated before that, as certificates arrive late.
 - A calibration has settled the due date for which that step last succeeded. So last year's certificate isn't enough.
 - Its latest calibration is dated that day or earlier.
 - It isn't overdue. It's overdue when the day is after its due date, and no calibration has settled that date.
 
-**Every run releases the instruments that are ready,** with no delay, even on a closed day. With no release handler, they wait. The `Job` has the action `:release`, which `add_step` refuses, and the due date and ladder number for which the quarantine step last succeeded, so it's the same on every retry. If the handler fails, the instrument stays in quarantine, and each later run tries again while it's ready. The list has the first day of failure and the latest reason, until it's released or its quarantine step succeeds again.
+**Every run releases the instruments that are ready,** with no delay, even on a closed day. With no release handler, they wait. The `Job` has the action `:release`, which `add_step` refuses, and the due date and ladder number for which the quarantine step last succeeded, so it's the same on every retry. If the handler fails, the instrument stays in quarantine, and each later run tries again while it's ready. The list has the earliest day of failure and the latest reason, until it's released or its quarantine step succeeds again.
 
 **A release by hand** needs no calibration, calls no handler and leaves the ladder's progress alone. It fails with `:unknown_instrument`, then `:not_in_quarantine`, then `:overdue` if the instrument is overdue on the day that you give, and then `:before_quarantine` if that's before the day that the quarantine step last succeeded, whatever the due date was then or is now. That error gives the day. To grant an extension, `watch` the new due date first. An older save has forgotten that day if the instrument had been given another due date. Then the later of its first day in quarantine and the day after the due date for which the step last succeeded is used instead.
 
@@ -133,7 +133,7 @@ The due date that you name is believed, however long before it the calibration w
 - The quarantine handler is never called until the owner's notice has succeeded, for that instrument and that due date.
 - A step runs only when it's due, and never once it's done. It's due when the instrument is overdue, the steps before it are done and its delay has passed, unless a deadline puts quarantine first.
 - A step becomes done when its handler succeeds, and in no other way. The next step's delay counts from that day. If the handler fails, the same step is still due.
-- `run_next` runs the step that's due, if there is one. The attempt that it returns, and the instrument's `failure`, say how that ended.
+- `run_next` runs the step that's due, if there is one. The attempt that it returns, and the instrument's `failure`, say how that ended. A step that keeps failing is dated from the earliest day that it failed.
 - `run_due` leaves no step due but those that it tried and that failed, so every run retries a failed step that's due. It tries none twice. It returns one attempt for each call of a handler, with that call's job and outcome.
 
 **Jobs**
@@ -157,9 +157,9 @@ The due date that you name is believed, however long before it the calibration w
 
 **Quarantine and release**
 
-- A quarantine begins only when the quarantine step succeeds. It keeps its first day, and ends only by a successful release, a release by hand or removal. So once released, an instrument isn't released again until that step succeeds again.
+- A quarantine begins only when the quarantine step succeeds. Its first day changes only if that step succeeds on an earlier one. It ends only by a successful release, a release by hand or removal. So once released, an instrument isn't released again until that step succeeds again.
 - The release handler is never called until the due date for which the instrument was last quarantined is settled.
-- A run calls the release handler exactly once for each of its instruments that's ready, and for no other. A success ends the quarantine, and a failure is kept with its first day and latest reason.
+- A run calls the release handler exactly once for each of its instruments that's ready, and for no other. A success ends the quarantine, and a failure is kept with its earliest day and latest reason.
 - A release by hand is refused exactly if the id is unknown, the instrument isn't in quarantine, it's overdue on that day or the day is too early, with the first of those errors that fits. Otherwise it ends the quarantine, and changes nothing else.
 - A day is too early if it's before the quarantine step last succeeded, and the error gives that day. If an older save had forgotten it, a day is too early if it's before the first day in quarantine, or on or before the due date for which the step last succeeded.
 - The quarantine list has just the instruments that are in quarantine, each with its first day, whether it's ready and its failure.
@@ -187,4 +187,4 @@ A saved watchlist is refused as it's read if it has a quarantine step with no no
 - That the job above refuses a save with a name that it doesn't know, runs no step and leaves the file as it is.
 - That each call stays quick with 300,000 instruments.
 
-The tests also compare the ladder with a simple model, over generated months of closures, deadlines, failures, calibrations and releases, and compare the refused due dates with a plain list of calibrations and due dates. Over generated histories with stale rows, removals, restarts and wrong clocks, they compare every pair of jobs, and try a release by hand on every day.
+The tests also compare the ladder with a simple model, over generated months of closures, deadlines, failures, calibrations and releases, and compare the refused due dates with a plain list of calibrations and due dates. Over generated histories with stale rows, removals, restarts and wrong clocks, they compare every pair of jobs, try a release by hand on every day, and check the first day of each quarantine and failure.

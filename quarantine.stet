@@ -15,7 +15,7 @@ pub data Quarantine {
   last_success: Date? = none,
 }
 
-// A release that has failed on every attempt from the day `since`, with the latest one's reason.
+// A release that has failed on every attempt, with their earliest day and the latest one's reason.
 pub data ReleaseFailure { since: Date, reason: Text }
 
 fn Instrument.is_overdue(self, day: Date) -> Bool { @due.is_before(day) and not @is_calibrated() }
@@ -101,7 +101,10 @@ internal fn Watchlist.record_release_outcome(edit self, id: Str, today: Date, ou
   match outcome {
     :succeeded => entry.instrument.quarantine = none
     :failed(reason) => if edit entry.instrument.quarantine is some(quarantine) {
-      quarantine.failure = ReleaseFailure { since: quarantine.failure?.since else today, reason }
+      quarantine.failure = ReleaseFailure {
+        since: min(quarantine.failure?.since else today, today),
+        reason,
+      }
     }
   }
 }
@@ -179,10 +182,10 @@ pub spec fn may_release(instrument: Instrument, day: Date) -> Bool {
     and not is_past_due(instrument, day)
 }
 
-// What a successful quarantine step leaves. It keeps nothing of an earlier one but the first day.
+// What a successful quarantine step leaves. It keeps nothing of another but an earlier first day.
 pub spec fn fresh_quarantine(was: Instrument, today: Date) -> Quarantine {
   Quarantine {
-    since: was.quarantine?.since else today,
+    since: min(was.quarantine?.since else today, today),
     due: was.due,
     ladder_number: was.ladder_number,
     last_success: today,
@@ -191,13 +194,18 @@ pub spec fn fresh_quarantine(was: Instrument, today: Date) -> Quarantine {
 
 // What a failed release leaves.
 pub spec fn with_failure(was: Quarantine, today: Date, reason: Str) -> Quarantine {
-  Quarantine { ..was, failure: ReleaseFailure { since: was.failure?.since else today, reason } }
+  Quarantine {
+    ..was,
+    failure: ReleaseFailure { since: min(was.failure?.since else today, today), reason },
+  }
 }
 
-// Whatever is in quarantine in the first watchlist is in the second too, since the same day.
+// Whatever is in quarantine in the first watchlist is in the second too, since that day or earlier.
 spec fn keeps_quarantines(first: Watchlist, second: Watchlist) -> Bool {
   every id: Text {
-    if first.get(id)?.quarantine is some(was) { second.get(id)?.quarantine?.since == was.since }
+    if first.get(id)?.quarantine is some(was) {
+      second.get(id)?.quarantine is some(now) and now.since <= was.since
+    }
   }
 }
 

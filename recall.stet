@@ -464,7 +464,7 @@ pub fn Ladder.run_next(self, edit watchlist: Watchlist, id: Str, today: Date) ->
       and failure.reason == problem.reason
       and failure.since
         == if was?.failure is some(earlier) and earlier.action == job.action {
-          earlier.since
+          min(earlier.since, today)
         } else {
           today
         }

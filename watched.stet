@@ -18,7 +18,8 @@ pub Calibration is Json { omits_defaults = true }
 
 pub data Success { action: Action, on: Date }
 
-// A step that has failed on every attempt from the day `since`. The reason is the latest attempt's.
+// A step that has failed on every attempt. `since` is the earliest of their days, which isn't the
+// first attempt's if that had a clock that was ahead. The reason is the latest attempt's.
 pub data Failure { action: Action, since: Date, reason: Text }
 
 // Progress is kept by action and not by position, so that changing the ladder can't make one step's
@@ -95,7 +96,7 @@ fn Instrument.record_outcome(edit self, action: Action, today: Date, outcome: Ou
       @failure = none
       if action == :quarantine {
         @quarantine = Quarantine {
-          since: @quarantine?.since else today,
+          since: min(@quarantine?.since else today, today),
           due: @due,
           ladder_number: @ladder_number,
           last_success: today,
@@ -106,7 +107,7 @@ fn Instrument.record_outcome(edit self, action: Action, today: Date, outcome: Ou
     }
     :failed(reason) => {
       since = if @failure is some(earlier) and earlier.action == action {
-        earlier.since
+        min(earlier.since, today)
       } else {
         today
       }
@@ -426,7 +427,7 @@ internal fn Watchlist.record_outcome(
       action,
       reason,
       since: if (old self).get(id)?.failure is some(earlier) and earlier.action == action {
-        earlier.since
+        min(earlier.since, today)
       } else {
         today
       },

@@ -71,10 +71,10 @@ fn Modeled.is_ready(self, day: Int) -> Bool {
 }
 
 fn Modeled.row(self, name: Name, day: Int) -> Quarantined? {
-  (since, _) = try @quarantines().first()
+  since = try @quarantines().map(it => it.0).min()
   failed_on =
     @since_last_quarantine().filter_map(it => if it is :release_failed(on) { on } else { none })
-  failure = failed_on.first().map(first => ReleaseFailure {
+  failure = failed_on.min().map(first => ReleaseFailure {
     since: date_of(first),
     reason: "offline on {failed_on[failed_on.size - 1]}",
   })
