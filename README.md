@@ -109,11 +109,7 @@ The due date that you name is believed, however long before it the calibration w
 - Removing an instrument forgets its quarantine without releasing it, so it stays locked in your register.
 - In a save from before quarantines were kept, an instrument with a quarantine among its done steps is in quarantine from that step's day. It counts as calibrated since then only if its current due date is settled. If it had already been given another due date, the save has forgotten the quarantine, which stays unknown. Nor does such a save know what staff have unlocked, so check the list once against your register.
 
-**A run is refused if the clock has gone back.** If any instrument that isn't calibrated has a step that succeeded after `today`, `run_due` fails with `FutureSuccess`, calls no handler and changes nothing. The error has the first such instrument, and the day of its latest success. `run_next` does the same, but looks only at its own instrument. To recover:
-
-- If this run's date is wrong, mend the clock and run again.
-- If an earlier run's was, start the named instrument's ladder again: `watch` it with 9999-12-31, and then with its real due date. Repeat that until the run is accepted. Removing it and watching it again also works, but forgets its calibrations, settled dates and quarantine.
-- The wrong run's handlers did run, so withdraw any notice or quarantine that shouldn't have happened. To take such a quarantine off the list, call `record_release` while the instrument is due on 9999-12-31, and date it no earlier than the wrong run.
+**A run is refused if the clock has gone back.** If any instrument that isn't calibrated has a step that succeeded after `today`, `run_due` fails with `FutureSuccess`, calls no handler and changes nothing. The error has the first such instrument, and the day of its latest success. `run_next` does the same, but looks only at its own instrument. If this run's date is wrong, mend the clock and run again. If an earlier run's was, see "Recovering from a wrong clock".
 
 **Saving is your job.** Read a save with `json.decode_saved`, since `json.decode` skips a misspelled name, and so can lose a calibration. If the program crashes or a handler panics before you've saved the watchlist, the steps and releases since the last save run again. So make handlers safe to repeat, with the `Job` as an idempotency key. In a long run, call `run_next` in a loop to save and to record calibrations between steps. Let only one process at a time work on a saved watchlist.
 
@@ -121,6 +117,76 @@ The due date that you name is believed, however long before it the calibration w
 
 - The numbers are saved with the watchlist, so save it after a `watch` or a `remove`, before you run. A new watchlist starts them again, and an older copy goes back to the numbers that it had.
 - In a save from before ladders had numbers, every ladder is number 0, and those that begin later are higher. So if you've stored keys with three fields, read them as number 0. If such a ladder has a due date that an earlier one had, clear the earlier one's keys, or `watch` another date and then that one again.
+
+## Recovering from a wrong clock
+
+Run this once on the save, with the real date. It starts each ladder again that would have a run refused, in one pass, and takes seconds for 300,000 instruments. It calls no handler, leaves the other instruments alone, and keeps calibrations and settled dates. Check the date, since it takes any later day for a wrong run's.
+
+```stet
+import io
+import json
+import lab/recall { Instrument, Watchlist }
+import time { Date }
+
+// Restarts each ladder that would have today's run refused, and returns a line for each.
+pub fn recover(edit watchlist: Watchlist, today: Date) -> List<Text> {
+  var report = List<Text>()
+  for id in watchlist.ids() {
+    instrument = watchlist.get(id) else panic("it's one of the ids")
+    if instrument.is_calibrated() or instrument.done.all(step => step.on <= today) { continue }
+
+    due = instrument.due
+    is_wrongly_locked = has_wrong_quarantine(instrument, today)
+    far_off = postpone(edit watchlist, id)
+
+    // A release can't be dated before the wrong run, or on a day when the instrument is overdue.
+    if is_wrongly_locked { watchlist.record_release(id, on: far_off) }
+    watchlist.watch(id, due)
+    report.push(
+      if is_wrongly_locked { "{id} starts again: unlock it" } else { "{id} starts again" }
+    )
+  }
+
+  report
+}
+
+// A quarantine whose step has also succeeded on a real day has to stay.
+fn has_wrong_quarantine(instrument: Instrument, today: Date) -> Bool {
+  instrument.quarantine is some(quarantine)
+    and today < quarantine.since
+    and today < (quarantine.last_success else quarantine.since)
+}
+
+// Gives an instrument the last due date that no calibration has settled, and returns that.
+fn postpone(edit watchlist: Watchlist, id: Str) -> Date {
+  var due = Date { year: 9999, month: 12, day: 31 }
+  loop {
+    watchlist.watch(id, due) catch :already_calibrated(..) {
+      due = due.plus_days(-1) else panic("its own due date isn't settled")
+      continue
+    }
+
+    return due
+  }
+}
+
+fn main() -> u8 {
+  // A clock has been wrong, so this is told the date.
+  today = Date.parse(if Env.args() is [date] { date } else { "" }) else {
+    Log.line("give today's date, as in 2027-03-10")
+    return 2
+  }
+
+  var watchlist = json.decode_saved<Watchlist>(io.read_text("watchlist.json"))
+  for line in recover(edit watchlist, today) { Console.print(line) }
+  io.save("watchlist.json", json.encode(watchlist))
+  0
+}
+```
+
+- The wrong run's handlers did run, so withdraw any notice that shouldn't have been sent, and unlock the instruments that this tells you to. It has taken those off the quarantine list.
+- An instrument that was in quarantine before the wrong run stays there. If that run quarantined it again, that's still its last quarantine, so it isn't ready until that due date is settled, and can't be released by hand on an earlier day.
+- An instrument that has been calibrated or given another due date since the wrong run doesn't have a run refused, so it stays on the list until it's released.
 
 ## What's proved
 
@@ -185,6 +251,7 @@ A saved watchlist is refused as it's read if it has a quarantine step with no no
 - The order of `ids`, of the quarantine list, and of the attempts that `run_due` returns, and that the list has no instrument twice.
 - That a watchlist reads back as it was saved, and that an older save still opens, with its quarantines.
 - That the job above refuses a save with a name that it doesn't know, runs no step and leaves the file as it is.
-- That each call stays quick with 300,000 instruments.
+- All that's said of the recovery from a wrong clock.
+- That each call, and that recovery, stays quick with 300,000 instruments.
 
 The tests also compare the ladder with a simple model, over generated months of closures, deadlines, failures, calibrations and releases, and compare the refused due dates with a plain list of calibrations and due dates. Over generated histories with stale rows, removals, restarts and wrong clocks, they compare every pair of jobs, try a release by hand on every day, and check the first day of each quarantine and failure.

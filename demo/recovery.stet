@@ -1,43 +1,53 @@
 import io
 import json
-import recall { Calendar, FutureSuccess, Ladder, Watchlist }
-import runs
+import recall { Instrument, Watchlist }
 import time { Date }
-
-const far_off = Date { year: 9999, month: 12, day: 31 }
 
 // Restarts each ladder that would have today's run refused, and returns a line for each.
 pub fn recover(edit watchlist: Watchlist, today: Date) -> List<Text> {
   var report = List<Text>()
-  while refused_for(edit watchlist, today) is some(id) {
-    instrument = copy (watchlist.get(id) else panic("the run has just named it"))
-    watchlist.watch(id, far_off)
-    if instrument.quarantine is not none {
-      watchlist.record_release(id, on: far_off)
-      report.push("{id} starts again, and has to be unlocked")
-    } else {
-      report.push("{id} starts again")
-    }
+  for id in watchlist.ids() {
+    instrument = watchlist.get(id) else panic("it's one of the ids")
+    if instrument.is_calibrated() or instrument.done.all(step => step.on <= today) { continue }
 
-    watchlist.watch(id, instrument.due)
+    due = instrument.due
+    is_wrongly_locked = has_wrong_quarantine(instrument, today)
+    far_off = postpone(edit watchlist, id)
+
+    // A release can't be dated before the wrong run, or on a day when the instrument is overdue.
+    if is_wrongly_locked { watchlist.record_release(id, on: far_off) }
+    watchlist.watch(id, due)
+    report.push(
+      if is_wrongly_locked { "{id} starts again: unlock it" } else { "{id} starts again" }
+    )
   }
 
   report
 }
 
-fn refused_for(edit watchlist: Watchlist, today: Date) -> Text? {
-  runs.keeping(() => {
-    _ = Ladder.new(Calendar.new()).run_due(edit watchlist, today) catch FutureSuccess(e) {
-      return e.id
+// A quarantine whose step has also succeeded on a real day has to stay.
+fn has_wrong_quarantine(instrument: Instrument, today: Date) -> Bool {
+  instrument.quarantine is some(quarantine)
+    and today < quarantine.since
+    and today < (quarantine.last_success else quarantine.since)
+}
+
+// Gives an instrument the last due date that no calibration has settled, and returns that.
+fn postpone(edit watchlist: Watchlist, id: Str) -> Date {
+  var due = Date { year: 9999, month: 12, day: 31 }
+  loop {
+    watchlist.watch(id, due) catch :already_calibrated(..) {
+      due = due.plus_days(-1) else panic("its own due date isn't settled")
+      continue
     }
 
-    none
-  })
+    return due
+  }
 }
 
 fn main() -> u8 {
   // A clock has been wrong, so this is told the date.
-  today = Date.parse(if Env.args() is [date] { date.text() } else { "" }) else {
+  today = Date.parse(if Env.args() is [date] { date } else { "" }) else {
     Log.line("give today's date, as in 2027-03-10")
     return 2
   }

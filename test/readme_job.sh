@@ -6,7 +6,7 @@ set -eu
 folder=$PWD/tmp/readme_job
 rm -rf "$folder"
 mkdir -p "$folder"
-sed -n '/^```stet$/,/^```$/p' README.md | sed -e '/^```/d' -e 's|lab/recall|recall|' >"$folder/main.stet"
+awk '/^```/ { block += 1; next } block == 1' README.md | sed 's|lab/recall|recall|' >"$folder/main.stet"
 stet build "$folder/main.stet" --dev -o "$folder/job"
 cd "$folder"
 

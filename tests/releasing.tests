@@ -243,7 +243,6 @@ test "an older save gives the day of its last quarantine, or else the earliest t
   expect watchlist.record_release(id, earliest) succeeds
 }
 
-// This is the way to recover that README.md gives.
 test "a quarantine from a run with a wrong clock can be taken off the list" {
   var watchlist = watching(["a"], march(15))
   _ = run(edit watchlist, ["2072-03-16", "2072-04-16", "2072-05-16"].map(day => date(day)))

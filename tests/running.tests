@@ -302,7 +302,6 @@ test "a refused run does nothing for an instrument that comes before the one tha
   expect Lab.notify(id: "scale") never called
 }
 
-// This is the way to recover that README.md gives.
 test "a stalled ladder can be started again without forgetting a calibration" {
   runs.keeping(() => {
     ladder = usual_ladder([0, 3, 5])

@@ -1,0 +1,89 @@
+import runs
+
+import ../dates { april, date, march }
+import ../tests/lab { Lab, WorkingLab, releasing_ladder, watching }
+
+with Lab = WorkingLab {}
+
+const wrong_day = Date { year: 2072, month: 3, day: 16 }
+
+// Runs the usual ladder with a deadline of ten on each of these days, and lists the last attempts.
+fn run(edit watchlist: Watchlist, days: [Date]) -> List<Text> {
+  runs.keeping(() => {
+    var ladder = releasing_ladder(), lines = List<Text>()
+    ladder.set_deadline(10)
+    for day in days {
+      lines = ladder.run_due(edit watchlist, day).map(it => "{it.job.id} {it.job.action}")
+    }
+
+    lines
+  })
+}
+
+fn listed(watchlist: Watchlist) -> List<Text> {
+  watchlist.quarantined(april(1)).map(row => "{row.id} {row.since}")
+}
+
+test "only a wrong run's quarantines leave the list, and only its ladders start again" {
+  var watchlist = watching(["locked", "extended"], march(15))
+  _ = run(edit watchlist, [march(16), march(19), march(26)])
+  watchlist.watch("extended", april(30))
+  for id in ["wrong", "calibrated"] { watchlist.watch(id, april(30)) }
+  watchlist.watch("later", date("2080-01-01"))
+  _ = run(edit watchlist, [wrong_day])
+  watchlist.record_calibration("calibrated", april(2), due: april(30))
+  watchlist.watch("new", march(15))
+  before = copy watchlist
+  calls = Lab.notify.calls.size + Lab.quarantine.calls.size
+
+  expect recover(edit watchlist, april(1))
+    == ["extended starts again", "wrong starts again: unlock it"]
+  expect Lab.notify.calls.size + Lab.quarantine.calls.size == calls and Lab.release never called
+  expect listed(watchlist) == ["locked 2027-03-26", "extended 2027-03-26", "calibrated 2072-03-16"]
+  for id in ["locked", "calibrated", "later", "new"] { expect watchlist.get(id) == before.get(id) }
+  expect watchlist.ids() == before.ids()
+  expect recover(edit watchlist, april(1)) == []
+  expect run(edit watchlist, [april(1)]) == ["new notify_owner", "new quarantine"]
+}
+
+test "a step that succeeded today is left alone, and one from tomorrow isn't" {
+  var watchlist = watching(["a"], march(15))
+  _ = run(edit watchlist, [march(17)])
+  expect recover(edit watchlist, march(17)) == []
+  expect recover(edit watchlist, march(16)) == ["a starts again"]
+}
+
+test "calibrations and settled dates are kept, even if the last day of all is one of them" {
+  settled = each(march(5), date("9999-12-31"))
+  var watchlist = watching(["a"], settled)
+  watchlist.record_calibration("a", march(1), due: settled)
+  watchlist.watch("a", march(15))
+  calibration = copy watchlist.get("a")?.last_calibration
+  _ = run(edit watchlist, [wrong_day])
+
+  expect recover(edit watchlist, march(10)) == ["a starts again: unlock it"]
+  expect watchlist.get("a")?.last_calibration == calibration
+  expect watchlist.watch("a", settled) fails :already_calibrated(..)
+  expect run(edit watchlist, [march(16)]) == ["a notify_owner"]
+}
+
+test "a quarantine is taken off the list even if a later wrong run had an earlier day" {
+  var watchlist = watching(["a"], march(15))
+  _ = run(edit watchlist, [wrong_day])
+  watchlist.watch("a", date("2050-03-15"))
+  expect run(edit watchlist, [date("2050-03-16")]) == ["a notify_owner"]
+  expect recover(edit watchlist, march(10)) == ["a starts again: unlock it"]
+  expect listed(watchlist) == []
+}
+
+test "an older save's real quarantine stays, though it's listed since a wrong day" {
+  var watchlist = json.decode_saved<Watchlist>(
+    `{"instruments":{"a":{"due":"2027-09-15","done":[`
+      + `{"action":"notify_owner","on":"2027-09-16"},{"action":"quarantine","on":"2027-09-30"}],`
+      + `"quarantine":{"since":"2072-03-16","due":"2027-09-15"}}},"keeps_quarantines":true}`
+  )
+
+  expect run(edit watchlist, [wrong_day]) == ["a copy_manager"]
+  expect recover(edit watchlist, date("2027-10-01")) == ["a starts again"]
+  expect listed(watchlist) == ["a 2072-03-16"]
+}
