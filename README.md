@@ -186,6 +186,7 @@ fn main() -> u8 {
 
 - The wrong run's handlers did run, so withdraw any notice that shouldn't have been sent, and unlock the instruments that this tells you to. It has taken those off the quarantine list.
 - An instrument that was in quarantine before the wrong run stays there. If that run quarantined it again, that's still its last quarantine, so it isn't ready until that due date is settled, and can't be released by hand on an earlier day.
+- An older save's first day in quarantine is read as it was written, even if a wrong clock gave it.
 - An instrument that has been calibrated or given another due date since the wrong run doesn't have a run refused, so it stays on the list until it's released.
 
 ## What's proved
