@@ -1,24 +1,9 @@
-import runs
-
 import ../dates { april, date, march }
-import ../tests/lab { Lab, WorkingLab, releasing_ladder, watching }
+import ../tests/lab { Lab, WorkingLab, run_usual, watching }
 
 with Lab = WorkingLab {}
 
 const wrong_day = Date { year: 2072, month: 3, day: 16 }
-
-// Runs the usual ladder with a deadline of ten on each of these days, and lists the last attempts.
-fn run(edit watchlist: Watchlist, days: [Date]) -> List<Text> {
-  runs.keeping(() => {
-    var ladder = releasing_ladder(), lines = List<Text>()
-    ladder.set_deadline(10)
-    for day in days {
-      lines = ladder.run_due(edit watchlist, day).map(it => "{it.job.id} {it.job.action}")
-    }
-
-    lines
-  })
-}
 
 fn listed(watchlist: Watchlist) -> List<Text> {
   watchlist.quarantined(april(1)).map(row => "{row.id} {row.since}")
@@ -26,11 +11,11 @@ fn listed(watchlist: Watchlist) -> List<Text> {
 
 test "only a wrong run's quarantines leave the list, and only its ladders start again" {
   var watchlist = watching(["locked", "extended"], march(15))
-  _ = run(edit watchlist, [march(16), march(19), march(26)])
+  _ = run_usual(edit watchlist, [march(16), march(19), march(26)], deadline: 10)
   watchlist.watch("extended", april(30))
   for id in ["wrong", "calibrated"] { watchlist.watch(id, april(30)) }
   watchlist.watch("later", date("2080-01-01"))
-  _ = run(edit watchlist, [wrong_day])
+  _ = run_usual(edit watchlist, [wrong_day], deadline: 10)
   watchlist.record_calibration("calibrated", april(2), due: april(30))
   watchlist.watch("new", march(15))
   before = copy watchlist
@@ -43,12 +28,13 @@ test "only a wrong run's quarantines leave the list, and only its ladders start 
   for id in ["locked", "calibrated", "later", "new"] { expect watchlist.get(id) == before.get(id) }
   expect watchlist.ids() == before.ids()
   expect recover(edit watchlist, april(1)) == []
-  expect run(edit watchlist, [april(1)]) == ["new notify_owner", "new quarantine"]
+  expect run_usual(edit watchlist, [april(1)], deadline: 10)
+    == ["04-01 new due 03-15: notify_owner succeeded", "04-01 new due 03-15: quarantine succeeded"]
 }
 
 test "a step that succeeded today is left alone, and one from tomorrow isn't" {
   var watchlist = watching(["a"], march(15))
-  _ = run(edit watchlist, [march(17)])
+  _ = run_usual(edit watchlist, [march(17)], deadline: 10)
   expect recover(edit watchlist, march(17)) == []
   expect recover(edit watchlist, march(16)) == ["a starts again"]
 }
@@ -59,19 +45,21 @@ test "calibrations and settled dates are kept, even if the last day of all is on
   watchlist.record_calibration("a", march(1), due: settled)
   watchlist.watch("a", march(15))
   calibration = copy watchlist.get("a")?.last_calibration
-  _ = run(edit watchlist, [wrong_day])
+  _ = run_usual(edit watchlist, [wrong_day], deadline: 10)
 
   expect recover(edit watchlist, march(10)) == ["a starts again: unlock it"]
   expect watchlist.get("a")?.last_calibration == calibration
   expect watchlist.watch("a", settled) fails :already_calibrated(..)
-  expect run(edit watchlist, [march(16)]) == ["a notify_owner"]
+  expect run_usual(edit watchlist, [march(16)], deadline: 10)
+    == ["03-16 a due 03-15: notify_owner succeeded"]
 }
 
 test "a quarantine is taken off the list even if a later wrong run had an earlier day" {
   var watchlist = watching(["a"], march(15))
-  _ = run(edit watchlist, [wrong_day])
+  _ = run_usual(edit watchlist, [wrong_day], deadline: 10)
   watchlist.watch("a", date("2050-03-15"))
-  expect run(edit watchlist, [date("2050-03-16")]) == ["a notify_owner"]
+  expect run_usual(edit watchlist, [date("2050-03-16")], deadline: 10)
+    == ["2050-03-16 a due 2050-03-15: notify_owner succeeded"]
   expect recover(edit watchlist, march(10)) == ["a starts again: unlock it"]
   expect listed(watchlist) == []
 }
@@ -83,7 +71,8 @@ test "an older save's real quarantine stays, though it's listed since a wrong da
       + `"quarantine":{"since":"2072-03-16","due":"2027-09-15"}}},"keeps_quarantines":true}`
   )
 
-  expect run(edit watchlist, [wrong_day]) == ["a copy_manager"]
+  expect run_usual(edit watchlist, [wrong_day], deadline: 10)
+    == ["2072-03-16 a due 09-15: copy_manager succeeded"]
   expect recover(edit watchlist, date("2027-10-01")) == ["a starts again"]
   expect listed(watchlist) == ["a 2072-03-16"]
 }

@@ -4,30 +4,17 @@ import time { Date }
 
 import ../dates { april, date, march, may }
 import ./lab {
-  Lab, WorkingLab, copy_manager, notify, quarantine, releasing_ladder, restarted, watching,
+  Lab, WorkingLab, copy_manager, next_step, notify, quarantine, restarted, run, watching,
+  with_deadline,
 }
 
 with Lab = WorkingLab {}
 
-fn with_deadline(deadline: Size, delays: [Size; 3] = [0, 3, 5]) -> Ladder {
-  var ladder = releasing_ladder(delays)
-  ladder.set_deadline(deadline)
-  ladder
-}
-
-// Runs the ladder on this day, and returns a line for each attempt.
-fn run(ladder: Ladder, edit watchlist: Watchlist, day: Date) -> List<Text> {
-  ladder.run_due(edit watchlist, day).map(it => "{it.job.id} {it.job.action} {it.outcome}")
-}
-
-fn next_step(ladder: Ladder, watchlist: Watchlist) -> NextStep? {
-  ladder.next_step(watchlist.get("a") else panic("a isn't watched"))
-}
-
 // These instruments were due on the 15th of March, and got their notices on the 16th.
 fn notified(ladder: Ladder, ids: [Str] = ["a"]) -> Watchlist {
   var watchlist = watching(ids, march(15))
-  expect run(ladder, edit watchlist, march(16)) == ids.map(id => "{id} notify_owner succeeded")
+  expect run(ladder, edit watchlist, [march(16)])
+    == ids.map(id => "03-16 {id} due 03-15: notify_owner succeeded")
   watchlist
 }
 
@@ -36,11 +23,12 @@ test "quarantine overtakes a failing step on the deadline's day, and that step i
   runs.keeping(() => {
     ladder = with_deadline(10)
     var watchlist = notified(ladder)
-    for day in [march(19), march(29)] {
-      expect run(ladder, edit watchlist, day) == ["a copy_manager failed: no manager"]
-    }
+    expect run(ladder, edit watchlist, [march(19), march(29)]) == [
+      "03-19 a due 03-15: copy_manager failed: no manager",
+      "03-29 a due 03-15: copy_manager failed: no manager",
+    ]
 
-    expect run(ladder, edit watchlist, march(30)) == ["a quarantine succeeded"]
+    expect run(ladder, edit watchlist, [march(30)]) == ["03-30 a due 03-15: quarantine succeeded"]
     expect watchlist.quarantined(march(30))
       == [Quarantined { id: "a", since: march(30), is_ready: false }]
 
@@ -48,8 +36,8 @@ test "quarantine overtakes a failing step on the deadline's day, and that step i
     expect watchlist.get("a")?.has_done(:copy_manager) == false
     expect watchlist.get("a")?.failure is none
     expect next_step(ladder, watchlist) == NextStep { action: :copy_manager, on: april(2) }
-    expect run(ladder, edit watchlist, april(1)) == []
-    expect run(ladder, edit watchlist, april(2)) == ["a copy_manager succeeded"]
+    expect run(ladder, edit watchlist, [april(1)]) == []
+    expect run(ladder, edit watchlist, [april(2)]) == ["04-02 a due 03-15: copy_manager succeeded"]
     expect next_step(ladder, watchlist) is none
   })
 }
@@ -59,11 +47,11 @@ test "a deadline that's set again is replaced, and a ladder that's on time doesn
     var ladder = with_deadline(2)
     ladder.set_deadline(10)
     var watchlist = notified(ladder)
-    expect run(ladder, edit watchlist, march(18)) == []
-    expect run(ladder, edit watchlist, march(19)) == ["a copy_manager succeeded"]
+    expect run(ladder, edit watchlist, [march(18)]) == []
+    expect run(ladder, edit watchlist, [march(19)]) == ["03-19 a due 03-15: copy_manager succeeded"]
     expect next_step(ladder, watchlist) == NextStep { action: :quarantine, on: march(26) }
-    expect run(ladder, edit watchlist, march(26)) == ["a quarantine succeeded"]
-    expect run(ladder, edit watchlist, march(30)) == []
+    expect run(ladder, edit watchlist, [march(26)]) == ["03-26 a due 03-15: quarantine succeeded"]
+    expect run(ladder, edit watchlist, [march(30)]) == []
   })
 }
 
@@ -71,12 +59,12 @@ test "a deadline cuts the quarantine's own delay short, and a closure moves it" 
   runs.keeping(() => {
     var ladder = with_deadline(6)
     var watchlist = notified(ladder)
-    expect run(ladder, edit watchlist, march(19)) == ["a copy_manager succeeded"]
+    expect run(ladder, edit watchlist, [march(19)]) == ["03-19 a due 03-15: copy_manager succeeded"]
     expect next_step(ladder, watchlist) == NextStep { action: :quarantine, on: march(24) }
     ladder.calendar.declare_closure(march(22))
     expect next_step(ladder, watchlist) == NextStep { action: :quarantine, on: march(25) }
-    expect run(ladder, edit watchlist, march(24)) == []
-    expect run(ladder, edit watchlist, march(25)) == ["a quarantine succeeded"]
+    expect run(ladder, edit watchlist, [march(24)]) == []
+    expect run(ladder, edit watchlist, [march(25)]) == ["03-25 a due 03-15: quarantine succeeded"]
   })
 }
 
@@ -86,7 +74,8 @@ test "quarantine wins a tie, holds up the other step while it fails, and is retr
     ladder = with_deadline(3)
     var watchlist = notified(ladder)
     expect next_step(ladder, watchlist) == NextStep { action: :quarantine, on: march(19) }
-    expect run(ladder, edit watchlist, march(19)) == ["a quarantine failed: no register"]
+    expect run(ladder, edit watchlist, [march(19)])
+      == ["03-19 a due 03-15: quarantine failed: no register"]
     expect watchlist.get("a")?.failure
       == Failure { action: :quarantine, since: march(19), reason: "no register" }
     expect ladder.run_next(edit watchlist, "a", march(20))?.job.action == Action.quarantine
@@ -104,12 +93,12 @@ test "a calibration or a new due date escapes the deadline, and a calibration st
     watchlist.record_calibration("b", march(29), due: march(15))
     watchlist.watch("c", april(30))
     expect next_step(ladder, watchlist) == NextStep { action: :copy_manager, on: march(19) }
-    expect run(ladder, edit watchlist, march(30)) == ["a quarantine succeeded"]
+    expect run(ladder, edit watchlist, [march(30)]) == ["03-30 a due 03-15: quarantine succeeded"]
 
     watchlist.record_calibration("a", march(31), due: march(15))
     expect next_step(ladder, watchlist) is none
-    expect run(ladder, edit watchlist, march(31)) == ["a release succeeded"]
-    expect run(ladder, edit watchlist, april(2)) == []
+    expect run(ladder, edit watchlist, [march(31)]) == ["03-31 a due 03-15: release succeeded"]
+    expect run(ladder, edit watchlist, [april(2)]) == []
   })
 }
 
@@ -120,11 +109,11 @@ test "a deadline does nothing until the ladder has a quarantine step" {
     ladder.add_step(:notify_owner, 0, notify)
     ladder.add_step(:copy_manager, 3, copy_manager)
     var watchlist = notified(ladder)
-    expect run(ladder, edit watchlist, march(17)) == []
+    expect run(ladder, edit watchlist, [march(17)]) == []
     expect next_step(ladder, watchlist) == NextStep { action: :copy_manager, on: march(19) }
 
     ladder.add_step(:quarantine, 5, quarantine)
-    expect run(ladder, edit watchlist, march(17)) == ["a quarantine succeeded"]
+    expect run(ladder, edit watchlist, [march(17)]) == ["03-17 a due 03-15: quarantine succeeded"]
   })
 }
 
@@ -133,12 +122,13 @@ test "a deadline waits for a failing notice, and quarantines in the run where th
   runs.keeping(() => {
     ladder = with_deadline(10)
     var watchlist = watching(["a"], march(15))
-    for day in [march(16), march(30)] {
-      expect run(ladder, edit watchlist, day) == ["a notify_owner failed: no mail"]
-    }
+    expect run(ladder, edit watchlist, [march(16), march(30)]) == [
+      "03-16 a due 03-15: notify_owner failed: no mail",
+      "03-30 a due 03-15: notify_owner failed: no mail",
+    ]
 
-    expect run(ladder, edit watchlist, march(31))
-      == ["a notify_owner succeeded", "a quarantine succeeded"]
+    expect run(ladder, edit watchlist, [march(31)])
+      == ["03-31 a due 03-15: notify_owner succeeded", "03-31 a due 03-15: quarantine succeeded"]
   })
 
   expect before Lab.quarantine(id) { Lab.notify(id) returned :ok }
@@ -153,12 +143,12 @@ test "a deadline doesn't hurry the notice, or a step before it" {
     ladder.set_deadline(0)
     var watchlist = watching(["a"], march(15))
     expect next_step(ladder, watchlist) == NextStep { action: :copy_manager, on: march(17) }
-    expect run(ladder, edit watchlist, march(16)) == []
-    expect run(ladder, edit watchlist, march(17)) == ["a copy_manager succeeded"]
+    expect run(ladder, edit watchlist, [march(16)]) == []
+    expect run(ladder, edit watchlist, [march(17)]) == ["03-17 a due 03-15: copy_manager succeeded"]
     expect next_step(ladder, watchlist) == NextStep { action: :notify_owner, on: march(19) }
-    expect run(ladder, edit watchlist, march(18)) == []
-    expect run(ladder, edit watchlist, march(19))
-      == ["a notify_owner succeeded", "a quarantine succeeded"]
+    expect run(ladder, edit watchlist, [march(18)]) == []
+    expect run(ladder, edit watchlist, [march(19)])
+      == ["03-19 a due 03-15: notify_owner succeeded", "03-19 a due 03-15: quarantine succeeded"]
   })
 }
 
@@ -167,7 +157,7 @@ test "one run goes on to the overtaken steps that have no delay, and then to the
     var ladder = with_deadline(0, [0, 0, 5])
     ladder.add_step(:custom("audit"), 0, _ => {})
     var watchlist = watching(["a"], march(15))
-    expect run(ladder, edit watchlist, march(15)) == []
+    expect run(ladder, edit watchlist, [march(15)]) == []
     expect ladder.run_due(edit watchlist, march(16)).map(it => it.job.action)
       == [:notify_owner, :quarantine, :copy_manager, :custom("audit")]
   })
@@ -177,11 +167,11 @@ test "each due date has its own deadline, even for an instrument that's still in
   runs.keeping(() => {
     ladder = with_deadline(2)
     var watchlist = notified(ladder)
-    expect run(ladder, edit watchlist, march(18)) == ["a quarantine succeeded"]
+    expect run(ladder, edit watchlist, [march(18)]) == ["03-18 a due 03-15: quarantine succeeded"]
     watchlist.watch("a", april(30))
-    expect run(ladder, edit watchlist, may(3)) == ["a notify_owner succeeded"]
-    expect run(ladder, edit watchlist, may(4)) == []
-    expect run(ladder, edit watchlist, may(5)) == ["a quarantine succeeded"]
+    expect run(ladder, edit watchlist, [may(3)]) == ["05-03 a due 04-30: notify_owner succeeded"]
+    expect run(ladder, edit watchlist, [may(4)]) == []
+    expect run(ladder, edit watchlist, [may(5)]) == ["05-05 a due 04-30: quarantine succeeded"]
   })
 }
 
@@ -199,13 +189,15 @@ test "of the deadline and a step's day, one that's after the year 9999 gives way
   runs.keeping(() => {
     var ladder = with_deadline(10, [0, 100, 5])
     var watchlist = watching(["a"], date("9999-12-01"))
-    expect run(ladder, edit watchlist, date("9999-12-02")) == ["a notify_owner succeeded"]
+    expect run(ladder, edit watchlist, [date("9999-12-02")])
+      == ["9999-12-02 a due 9999-12-01: notify_owner succeeded"]
     expect next_step(ladder, watchlist) == NextStep { action: :quarantine, on: date("9999-12-16") }
 
     ladder = with_deadline(100)
     expect next_step(ladder, watchlist)
       == NextStep { action: :copy_manager, on: date("9999-12-07") }
-    expect run(ladder, edit watchlist, date("9999-12-31")) == ["a copy_manager succeeded"]
+    expect run(ladder, edit watchlist, [date("9999-12-31")])
+      == ["9999-12-31 a due 9999-12-01: copy_manager succeeded"]
   })
 }
 
@@ -228,12 +220,15 @@ test "a real quarantine replaces a wrong clock's as the first day on the list" {
     due = date("2027-09-15")
     real_day = date("2027-09-30")
     var watchlist = watching(["a"], due)
-    expect run(ladder, edit watchlist, date("2072-03-16"))
-      == ["a notify_owner succeeded", "a quarantine succeeded"]
+    expect run(ladder, edit watchlist, [date("2072-03-16")]) == [
+      "2072-03-16 a due 09-15: notify_owner succeeded",
+      "2072-03-16 a due 09-15: quarantine succeeded",
+    ]
 
     for next in [date("9999-12-31"), due] { watchlist.watch("a", next) }
-    expect run(ladder, edit watchlist, date("2027-09-16")) == ["a notify_owner succeeded"]
-    expect run(ladder, edit watchlist, real_day) == ["a quarantine succeeded"]
+    expect run(ladder, edit watchlist, [date("2027-09-16")])
+      == ["09-16 a due 09-15: notify_owner succeeded"]
+    expect run(ladder, edit watchlist, [real_day]) == ["09-30 a due 09-15: quarantine succeeded"]
     expect watchlist.quarantined(real_day).map(row => row.since) == [real_day]
   })
 }

@@ -2,25 +2,11 @@
 
 import json
 import recall { Action, Job, Watchlist }
-import runs
-import time { Date }
 
 import ../dates { april, date, march }
-import ./lab { Lab, WorkingLab, releasing_ladder, restarted, watching }
+import ./lab { Lab, WorkingLab, restarted, usual_jobs, watching }
 
 with Lab = WorkingLab {}
-
-// Runs the usual ladder on each of these days, and returns the jobs that it tried.
-fn run(edit watchlist: Watchlist, days: [Date]) -> List<Job> {
-  var jobs = List<Job>()
-  runs.keeping(() => {
-    for day in days {
-      jobs += releasing_ladder().run_due(edit watchlist, day).map(it => it.job)
-    }
-  })
-
-  jobs
-}
 
 // Whether these jobs have these actions, and are all for `a` and the 15th of March.
 fn are_for(jobs: [Job], actions: [Action]) -> Bool {
@@ -30,16 +16,16 @@ fn are_for(jobs: [Job], actions: [Action]) -> Bool {
 
 test "a due date that's changed and changed back has new jobs, and a retry keeps its own" {
   var watchlist = watching(["a"], march(15))
-  in_march = run(edit watchlist, [march(16), march(19), march(26)])
+  in_march = usual_jobs(edit watchlist, [march(16), march(19), march(26)])
   watchlist.watch("a", april(30))
   watchlist.record_release("a", march(29))
   watchlist.watch("a", march(15))
   Lab.notify.answer_next(:down)
-  failed = run(edit watchlist, [april(1)])
+  failed = usual_jobs(edit watchlist, [april(1)])
 
   watchlist = restarted(watchlist)
   watchlist.watch("a", march(15))
-  in_april = run(edit watchlist, [april(1), april(6), april(13)])
+  in_april = usual_jobs(edit watchlist, [april(1), april(6), april(13)])
   expect are_for(each(in_march, in_april), [:notify_owner, :copy_manager, :quarantine])
   expect failed == [in_april[0]]
   expect not in_april.any(job => in_march.has(job))
@@ -47,21 +33,21 @@ test "a due date that's changed and changed back has new jobs, and a retry keeps
 
 test "an instrument that's removed and watched again has new jobs, even for its release" {
   var watchlist = watching(["a"], march(15))
-  var in_march = run(edit watchlist, [march(16), march(19), march(26)])
+  var in_march = usual_jobs(edit watchlist, [march(16), march(19), march(26)])
   watchlist.record_calibration("a", march(29), due: march(15))
   Lab.release.answer_next(:refused("offline"))
-  in_march += run(edit watchlist, [march(29)])
+  in_march += usual_jobs(edit watchlist, [march(29)])
   watchlist.watch("a", date("2028-03-29"))
   watchlist = restarted(watchlist)
-  expect run(edit watchlist, [march(30)]) == [in_march[3]]
+  expect usual_jobs(edit watchlist, [march(30)]) == [in_march[3]]
   expect watchlist.quarantined(march(30)) == []
 
   watchlist.remove("a")
   watchlist = restarted(watchlist)
   watchlist.watch("a", march(15))
-  var in_april = run(edit watchlist, [april(1), april(6), april(13)])
+  var in_april = usual_jobs(edit watchlist, [april(1), april(6), april(13)])
   watchlist.record_calibration("a", april(14), due: march(15))
-  in_april += run(edit watchlist, [april(14)])
+  in_april += usual_jobs(edit watchlist, [april(14)])
   expect are_for(each(in_march, in_april), [:notify_owner, :copy_manager, :quarantine, :release])
   expect not in_april.any(job => in_march.has(job))
 }
@@ -77,12 +63,12 @@ test "an older save's ladder keeps its jobs, and no later one has them" {
 
   older = Job { action: :notify_owner, id: "a", due: march(15) }
   if watchlist.get("a") is not none {
-    expect run(edit watchlist, [march(16)]) == [older]
+    expect usual_jobs(edit watchlist, [march(16)]) == [older]
     if each(false, true) { watchlist.remove("a") } else { watchlist.watch("a", april(30)) }
   }
 
   watchlist.watch("a", march(15))
-  jobs = run(edit watchlist, [march(17)])
+  jobs = usual_jobs(edit watchlist, [march(17)])
   expect are_for(jobs, [:notify_owner]) and jobs != [older]
 }
 
@@ -91,6 +77,6 @@ test "due dates that are given again after a crash lead to the same jobs, in any
   var crashed = restarted(saved), repeated = restarted(saved)
   for id in ["a", "b", "c"] { crashed.watch(id, march(15)) }
   for id in ["c", "b", "a"] { repeated.watch(id, march(15)) }
-  jobs = run(edit crashed, [march(16)])
-  expect jobs.size == 3 and run(edit repeated, [march(16)]) == jobs
+  jobs = usual_jobs(edit crashed, [march(16)])
+  expect jobs.size == 3 and usual_jobs(edit repeated, [march(16)]) == jobs
 }

@@ -1,8 +1,9 @@
 // A lab whose handlers call a port, so that tests can choose their answers and ask about their
-// order.
+// order, and the helpers that the tests share.
 
 import json
-import recall { Calendar, Job, Ladder, StepFailed, Watchlist }
+import recall { Calendar, Job, Ladder, NextStep, Outcome, StepFailed, Watchlist }
+import runs
 import time { Date }
 
 pub port Lab {
@@ -51,6 +52,12 @@ pub fn releasing_ladder(delays: [Size; 3] = [0, 3, 5], closures: [Date] = []) ->
   ladder
 }
 
+pub fn with_deadline(deadline: Size, delays: [Size; 3] = [0, 3, 5]) -> Ladder {
+  var ladder = releasing_ladder(delays)
+  ladder.set_deadline(deadline)
+  ladder
+}
+
 pub fn watching(ids: [Str], due: Date) -> Watchlist {
   var watchlist = Watchlist.new()
   for id in ids { watchlist.watch(id, due) }
@@ -59,4 +66,42 @@ pub fn watching(ids: [Str], due: Date) -> Watchlist {
 
 pub fn restarted(watchlist: Watchlist) -> Watchlist {
   json.decode_saved<Watchlist>(json.encode(watchlist))
+}
+
+pub fn next_step(ladder: Ladder, watchlist: Watchlist, id: Str = "a") -> NextStep? {
+  ladder.next_step(watchlist.get(id) else panic("{id} isn't watched"))
+}
+
+data DatedAttempt { day: Date, job: Job, outcome: Outcome }
+
+fn attempts_on(ladder: Ladder, edit watchlist: Watchlist, days: [Date]) -> List<DatedAttempt> {
+  var attempts = List<DatedAttempt>()
+  for day in days {
+    for attempt in ladder.run_due(edit watchlist, day) {
+      attempts.push(DatedAttempt { day, job: attempt.job, outcome: attempt.outcome })
+    }
+  }
+
+  attempts
+}
+
+// Runs the ladder on each of these days, and returns a line for each attempt, such as
+// "03-16 a due 03-15: notify_owner succeeded". A date has its year only if that isn't 2027.
+pub fn run(ladder: Ladder, edit watchlist: Watchlist, days: [Date]) -> List<Text> {
+  attempts_on(ladder, edit watchlist, days).map(it => {
+    "{it.day} {it.job.id} due {it.job.due}: {it.job.action} {it.outcome}".replace("2027-", "")
+  })
+}
+
+// The same with `releasing_ladder`, for a test that needs no `runs.keeping` of its own.
+pub fn run_usual(edit watchlist: Watchlist, days: [Date], deadline: Size? = none) -> List<Text> {
+  runs.keeping(() => {
+    ladder = if deadline is some(allowed) { with_deadline(allowed) } else { releasing_ladder() }
+    run(ladder, edit watchlist, days)
+  })
+}
+
+// Like `run_usual`, but returns the jobs themselves.
+pub fn usual_jobs(edit watchlist: Watchlist, days: [Date]) -> List<Job> {
+  runs.keeping(() => attempts_on(releasing_ladder(), edit watchlist, days).map(it => it.job))
 }

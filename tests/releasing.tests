@@ -6,37 +6,21 @@ import runs
 import time { Date }
 
 import ../dates { april, date, march, may }
-import ./lab { Lab, WorkingLab, release, releasing_ladder, restarted, usual_ladder, watching }
+import ./lab {
+  Lab, WorkingLab, next_step, release, releasing_ladder, restarted, run, run_usual, usual_ladder,
+  watching,
+}
 
 with Lab = WorkingLab {}
-
-// Runs the ladder on each of these days, and returns a line for each attempt.
-fn run_on(ladder: Ladder, edit watchlist: Watchlist, days: [Date]) -> List<Text> {
-  var lines = List<Text>()
-  for day in days {
-    for attempt in ladder.run_due(edit watchlist, day) {
-      lines.push("{attempt.job.id} {attempt.job.action} {attempt.job.due} {attempt.outcome}")
-    }
-  }
-
-  lines
-}
-
-// The same, with the usual ladder and a release handler.
-fn run(edit watchlist: Watchlist, days: [Date]) -> List<Text> {
-  runs.keeping(() => run_on(releasing_ladder(), edit watchlist, days))
-}
 
 fn run_alone(edit watchlist: Watchlist, id: Str, day: Date) -> Attempt? {
   runs.keeping(() => releasing_ladder().run_next(edit watchlist, id, day))
 }
 
-fn next_step(watchlist: Watchlist, id: Str) -> NextStep? {
-  runs.keeping(() => releasing_ladder().next_step(watchlist.get(id) else panic("no {id}")))
-}
-
 // Takes instruments that are due on the 15th of March as far as quarantine, on the 26th.
-fn climb(edit watchlist: Watchlist) { _ = run(edit watchlist, [march(16), march(19), march(26)]) }
+fn climb(edit watchlist: Watchlist) {
+  _ = run_usual(edit watchlist, [march(16), march(19), march(26)])
+}
 
 fn in_quarantine(ids: [Str]) -> Watchlist {
   var watchlist = watching(ids, march(15))
@@ -90,11 +74,11 @@ test "last year's certificate doesn't make an instrument ready, even after an ex
     watchlist = json.decode_saved<Watchlist>(saved_with_old_certificate)
   }
 
-  expect run(edit watchlist, [march(30)]) == []
+  expect run_usual(edit watchlist, [march(30)]) == []
   expect watchlist.quarantined(march(30)) == [held("a")]
 
   watchlist.record_calibration("a", march(31), due: april(30))
-  expect run(edit watchlist, [march(31)]) == ["a release 2027-03-15 succeeded"]
+  expect run_usual(edit watchlist, [march(31)]) == ["03-31 a due 03-15: release succeeded"]
 }
 
 // An earlier version of the package wrote this after the same calls.
@@ -109,7 +93,7 @@ test "any calibration that settles the quarantine's due date will do, however it
   var watchlist = in_quarantine(["a"])
   watchlist.watch("a", due)
   watchlist.record_calibration("a", on, due)
-  expect run(edit watchlist, [march(29)]) == ["a release 2027-03-15 succeeded"]
+  expect run_usual(edit watchlist, [march(29)]) == ["03-29 a due 03-15: release succeeded"]
 }
 
 test "a second quarantine keeps the first day, and needs another calibration" {
@@ -117,7 +101,7 @@ test "a second quarantine keeps the first day, and needs another calibration" {
   watchlist.record_calibration("a", march(29), due: march(15))
   watchlist.watch("a", march(31))
   runs.keeping(() => {
-    expect run_on(usual_ladder([0, 0, 0]), edit watchlist, [april(1)]).size == 3
+    expect run(usual_ladder([0, 0, 0]), edit watchlist, [april(1)]).size == 3
   })
 
   watchlist.watch("a", april(30))
@@ -141,7 +125,7 @@ test "a release by hand needs an instrument that's in quarantine and isn't overd
   watchlist.record_calibration("a", march(30), due: april(30))
   watchlist.remove("b")
   watchlist.watch("b", date("2027-09-15"))
-  expect run(edit watchlist, [march(30)]) == []
+  expect run_usual(edit watchlist, [march(30)]) == []
   expect watchlist.quarantined(march(30)) == []
 }
 
@@ -150,11 +134,11 @@ test "a release by hand leaves the ladder's progress, and a later quarantine has
   watchlist.watch("a", march(31))
   runs.keeping(() => {
     ladder = usual_ladder([0, 1, 1])
-    expect run_on(ladder, edit watchlist, [april(1)]) == ["a notify_owner 2027-03-31 succeeded"]
+    expect run(ladder, edit watchlist, [april(1)]) == ["04-01 a due 03-31: notify_owner succeeded"]
     expect watchlist.record_release("a", april(1)) fails :overdue("a", march(31))
     watchlist.record_release("a", march(31))
-    expect run_on(ladder, edit watchlist, [april(2), april(5)])
-      == ["a copy_manager 2027-03-31 succeeded", "a quarantine 2027-03-31 succeeded"]
+    expect run(ladder, edit watchlist, [april(2), april(5)])
+      == ["04-02 a due 03-31: copy_manager succeeded", "04-05 a due 03-31: quarantine succeeded"]
   })
 
   expect watchlist.quarantined(april(5)) == [Quarantined { ..held("a"), since: april(5) }]
@@ -175,7 +159,7 @@ test "a release by hand can't be dated before the quarantine" {
 fn quarantined_twice() -> Watchlist {
   var watchlist = in_quarantine(["a"])
   watchlist.watch("a", april(30))
-  _ = run(edit watchlist, [may(3), may(6), may(13)])
+  _ = run_usual(edit watchlist, [may(3), may(6), may(13)])
   watchlist
 }
 
@@ -245,7 +229,7 @@ test "an older save gives the day of its last quarantine, or else the earliest t
 
 test "a quarantine from a run with a wrong clock can be taken off the list" {
   var watchlist = watching(["a"], march(15))
-  _ = run(edit watchlist, ["2072-03-16", "2072-04-16", "2072-05-16"].map(day => date(day)))
+  _ = run_usual(edit watchlist, ["2072-03-16", "2072-04-16", "2072-05-16"].map(day => date(day)))
   expect watchlist.quarantined(march(17)).map(row => row.since) == [date("2072-05-16")]
 
   watchlist.watch("a", date("9999-12-31"))
@@ -254,7 +238,7 @@ test "a quarantine from a run with a wrong clock can be taken off the list" {
   watchlist.record_release("a", wrong_day)
   watchlist.watch("a", march(15))
   expect watchlist.quarantined(march(17)) == []
-  expect run(edit watchlist, [march(17)]) == ["a notify_owner 2027-03-15 succeeded"]
+  expect run_usual(edit watchlist, [march(17)]) == ["03-17 a due 03-15: notify_owner succeeded"]
 }
 
 fn released(id: Str) -> Attempt {
@@ -263,18 +247,18 @@ fn released(id: Str) -> Attempt {
 
 test "a late certificate releases an instrument on the next run, even on a Saturday, and only once" {
   var watchlist = in_quarantine(["a"])
-  expect run(edit watchlist, [march(29)]) == []
+  expect run_usual(edit watchlist, [march(29)]) == []
   expect watchlist.quarantined(march(29)) == [held("a")]
 
   watchlist.record_calibration("a", march(24), due: march(15))
   expect watchlist.quarantined(march(29)) == [ready("a")]
-  expect next_step(watchlist, "a") is none
+  expect runs.keeping(() => next_step(releasing_ladder(), watchlist)) is none
   expect Lab.release never called
 
-  expect run(edit watchlist, [april(3)]) == ["a release 2027-03-15 succeeded"]
+  expect run_usual(edit watchlist, [april(3)]) == ["04-03 a due 03-15: release succeeded"]
   watchlist = restarted(watchlist)
   expect watchlist.quarantined(april(5)) == []
-  expect run(edit watchlist, [april(5)]) == []
+  expect run_usual(edit watchlist, [april(5)]) == []
   expect Lab.release.calls.size == 1
 }
 
@@ -284,22 +268,23 @@ test "a failed release is retried with the same job, through a new due date and 
   watchlist.watch("a", date("2028-03-30"))
   watchlist = restarted(watchlist)
   for reason in ["offline", "locked"] { Lab.release.answer_next(:refused(reason)) }
-  expect run(edit watchlist, [march(30)]) == ["a release 2027-03-15 failed: offline"]
-  expect run(edit watchlist, [march(31)]) == ["a release 2027-03-15 failed: locked"]
+  expect run_usual(edit watchlist, [march(30)]) == ["03-30 a due 03-15: release failed: offline"]
+  expect run_usual(edit watchlist, [march(31)]) == ["03-31 a due 03-15: release failed: locked"]
 
   watchlist = restarted(watchlist)
   failure = ReleaseFailure { since: march(30), reason: "locked" }
   expect watchlist.quarantined(march(31)) == [Quarantined { ..ready("a"), failure }]
   expect run_alone(edit watchlist, "a", april(1)) == released("a")
   expect watchlist.quarantined(april(1)) == []
-  expect next_step(watchlist, "a") == NextStep { action: :notify_owner, on: date("2028-03-31") }
+  expect runs.keeping(() => next_step(releasing_ladder(), watchlist))
+    == NextStep { action: :notify_owner, on: date("2028-03-31") }
 }
 
 test "a release that fails again on an earlier day has been failing since that day" {
   var watchlist = in_quarantine(["a"])
   watchlist.record_calibration("a", march(29), due: march(15))
   for reason in ["offline", "busy", "locked"] { Lab.release.answer_next(:refused(reason)) }
-  _ = run(edit watchlist, [date("2072-03-16"), march(29), march(30)])
+  _ = run_usual(edit watchlist, [date("2072-03-16"), march(29), march(30)])
   failure = ReleaseFailure { since: march(29), reason: "locked" }
   expect watchlist.quarantined(march(30)) == [Quarantined { ..ready("a"), failure }]
 }
@@ -307,18 +292,18 @@ test "a release that fails again on an earlier day has been failing since that d
 test "a release is for the due date of the latest quarantine, and waits for the calibration's day" {
   var watchlist = in_quarantine(["a"])
   watchlist.watch("a", april(30))
-  expect run(edit watchlist, [april(1)]) == []
+  expect run_usual(edit watchlist, [april(1)]) == []
   expect watchlist.quarantined(april(1)) == [held("a")]
-  expect run(edit watchlist, [may(3), may(6), may(13)]) == [
-    "a notify_owner 2027-04-30 succeeded",
-    "a copy_manager 2027-04-30 succeeded",
-    "a quarantine 2027-04-30 succeeded",
+  expect run_usual(edit watchlist, [may(3), may(6), may(13)]) == [
+    "05-03 a due 04-30: notify_owner succeeded",
+    "05-06 a due 04-30: copy_manager succeeded",
+    "05-13 a due 04-30: quarantine succeeded",
   ]
 
   expect watchlist.quarantined(may(13)) == [held("a")]
   watchlist.record_calibration("a", may(18), due: april(30))
-  expect run(edit watchlist, [may(17)]) == []
-  expect run(edit watchlist, [may(18)]) == ["a release 2027-04-30 succeeded"]
+  expect run_usual(edit watchlist, [may(17)]) == []
+  expect run_usual(edit watchlist, [may(18)]) == ["05-18 a due 04-30: release succeeded"]
 }
 
 test "a failed release isn't retried while overdue, and a new quarantine clears the failure" {
@@ -326,15 +311,15 @@ test "a failed release isn't retried while overdue, and a new quarantine clears 
   watchlist.record_calibration("a", march(29), due: march(15))
   watchlist.watch("a", march(31))
   Lab.release.answer_next(:refused("offline"))
-  expect run(edit watchlist, [march(31)]) == ["a release 2027-03-15 failed: offline"]
-  expect run(edit watchlist, [april(1)]) == ["a notify_owner 2027-03-31 succeeded"]
+  expect run_usual(edit watchlist, [march(31)]) == ["03-31 a due 03-15: release failed: offline"]
+  expect run_usual(edit watchlist, [april(1)]) == ["04-01 a due 03-31: notify_owner succeeded"]
   failure = ReleaseFailure { since: march(31), reason: "offline" }
   expect watchlist.quarantined(april(1)) == [Quarantined { ..held("a"), failure }]
 
-  expect run(edit watchlist, [april(6), april(13)])
-    == ["a copy_manager 2027-03-31 succeeded", "a quarantine 2027-03-31 succeeded"]
+  expect run_usual(edit watchlist, [april(6), april(13)])
+    == ["04-06 a due 03-31: copy_manager succeeded", "04-13 a due 03-31: quarantine succeeded"]
   watchlist.watch("a", date("2027-06-30"))
-  expect run(edit watchlist, [april(14)]) == []
+  expect run_usual(edit watchlist, [april(14)]) == []
   expect watchlist.quarantined(april(14)) == [held("a")]
 }
 
@@ -345,13 +330,13 @@ test "a release is reported at its instrument's place, and a refused run release
   climb(edit watchlist)
   watchlist.record_calibration("a", march(27), due: march(15))
   Lab.release.answer_next(:refused("offline"))
-  expect run(edit watchlist, [march(29)]) == [
-    "x notify_owner 2027-03-26 succeeded",
-    "a release 2027-03-15 failed: offline",
-    "y notify_owner 2027-03-26 succeeded",
+  expect run_usual(edit watchlist, [march(29)]) == [
+    "03-29 x due 03-26: notify_owner succeeded",
+    "03-29 a due 03-15: release failed: offline",
+    "03-29 y due 03-26: notify_owner succeeded",
   ]
 
-  expect run(edit watchlist, [march(28)]) fails FutureSuccess { id: "x", on: march(29) }
+  expect run_usual(edit watchlist, [march(28)]) fails FutureSuccess { id: "x", on: march(29) }
   expect Lab.release.calls.size == 1 and Lab.notify.calls.size == 3
   expect run_alone(edit watchlist, "a", march(28)) == released("a")
 }
@@ -361,7 +346,7 @@ test "a ready instrument waits for a release handler, and a second handler is re
   watchlist.record_calibration("a", march(29), due: march(15))
   runs.keeping(() => {
     var ladder = usual_ladder([0, 3, 5])
-    expect run_on(ladder, edit watchlist, [march(29)]) == []
+    expect run(ladder, edit watchlist, [march(29)]) == []
     expect watchlist.quarantined(march(29)) == [ready("a")]
 
     ladder.add_release_handler(release)
@@ -388,8 +373,8 @@ test "a release can't be added as a step, and a lab's own step of that name rele
     var ladder = releasing_ladder()
     expect ladder.add_step(:release, 0, _ => {}) fails :release_as_step
     ladder.add_step(:custom("release"), 0, _ => {})
-    expect run_on(ladder, edit watchlist, [march(29)])
-      == [`a custom("release") 2027-03-15 succeeded`]
+    expect run(ladder, edit watchlist, [march(29)])
+      == [`03-29 a due 03-15: custom("release") succeeded`]
     expect watchlist.quarantined(march(29)) == [held("a")]
 
     watchlist.record_calibration("a", march(29), due: march(15))
@@ -411,7 +396,7 @@ test "an older save's quarantines are found among its done steps" {
   expect watchlist.quarantined(march(31)) == [ready("a"), held("b")]
   watchlist.watch("b", april(30))
   expect restarted(watchlist).quarantined(march(31)) == [ready("a"), held("b")]
-  expect run(edit watchlist, [march(31)]) == ["a release 2027-03-15 succeeded"]
+  expect run_usual(edit watchlist, [march(31)]) == ["03-31 a due 03-15: release succeeded"]
   expect restarted(watchlist).quarantined(march(31)) == [held("b")]
 }
 

@@ -6,28 +6,19 @@ import runs
 import tasks
 
 import ../dates { date, march }
-import ./lab { Lab, WorkingLab, notify, quarantine, usual_ladder, watching }
+import ./lab { Lab, WorkingLab, next_step, notify, quarantine, run, usual_ladder, watching }
 
 with Lab = WorkingLab {}
-
-// Runs the ladder once on each of these days of March, and returns a line for each attempt.
-fn run_daily(ladder: Ladder, edit watchlist: Watchlist, first: Int, last: Int) -> List<Text> {
-  var lines = List<Text>()
-  for day in first..=last {
-    for attempt in ladder.run_due(edit watchlist, march(day)) {
-      ending = if attempt.outcome is :failed(reason) { ": {reason}" } else { "" }
-      lines.push("{day} {attempt.job.id} {attempt.job.action}{ending}")
-    }
-  }
-
-  lines
-}
 
 test "each step runs once, on its working day" {
   runs.keeping(() => {
     var watchlist = watching(["scale"], march(2))
-    expect run_daily(usual_ladder([0, 3, 2], [march(9)]), edit watchlist, 1, 31)
-      == ["3 scale notify_owner", "8 scale copy_manager", "11 scale quarantine"]
+    expect run(usual_ladder([0, 3, 2], [march(9)]), edit watchlist, march(1).through(march(31)))
+      == [
+        "03-03 scale due 03-02: notify_owner succeeded",
+        "03-08 scale due 03-02: copy_manager succeeded",
+        "03-11 scale due 03-02: quarantine succeeded",
+      ]
   })
 
   expect before Lab.quarantine(id) { Lab.notify(id) returned :ok }
@@ -38,15 +29,20 @@ test "a failed notice is retried, and the later delays count from its success" {
   runs.keeping(() => {
     ladder = usual_ladder([0, 0, 2])
     var watchlist = watching(["scale"], march(1))
-    expect run_daily(ladder, edit watchlist, 1, 3)
-      == ["2 scale notify_owner: no mail", "3 scale notify_owner: no mail"]
+    expect run(ladder, edit watchlist, march(1).through(march(3))) == [
+      "03-02 scale due 03-01: notify_owner failed: no mail",
+      "03-03 scale due 03-01: notify_owner failed: no mail",
+    ]
 
     expect watchlist.get("scale")?.done.size == 0
     expect watchlist.get("scale")?.failure
       == Failure { action: :notify_owner, since: march(2), reason: "no mail" }
 
-    expect run_daily(ladder, edit watchlist, 4, 31)
-      == ["4 scale notify_owner", "4 scale copy_manager", "8 scale quarantine"]
+    expect run(ladder, edit watchlist, march(4).through(march(31))) == [
+      "03-04 scale due 03-01: notify_owner succeeded",
+      "03-04 scale due 03-01: copy_manager succeeded",
+      "03-08 scale due 03-01: quarantine succeeded",
+    ]
 
     expect watchlist.get("scale")?.failure is none
   })
@@ -59,15 +55,18 @@ test "one instrument's failure holds up no other, and can be retried on the same
   runs.keeping(() => {
     ladder = usual_ladder([0, 0, 0])
     var watchlist = watching(["scale", "oven"], march(1))
-    expect run_daily(ladder, edit watchlist, 2, 2) == [
-      "2 scale notify_owner: no mail",
-      "2 oven notify_owner",
-      "2 oven copy_manager",
-      "2 oven quarantine",
+    expect run(ladder, edit watchlist, [march(2)]) == [
+      "03-02 scale due 03-01: notify_owner failed: no mail",
+      "03-02 oven due 03-01: notify_owner succeeded",
+      "03-02 oven due 03-01: copy_manager succeeded",
+      "03-02 oven due 03-01: quarantine succeeded",
     ]
 
-    expect run_daily(ladder, edit watchlist, 2, 2)
-      == ["2 scale notify_owner", "2 scale copy_manager", "2 scale quarantine"]
+    expect run(ladder, edit watchlist, [march(2)]) == [
+      "03-02 scale due 03-01: notify_owner succeeded",
+      "03-02 scale due 03-01: copy_manager succeeded",
+      "03-02 scale due 03-01: quarantine succeeded",
+    ]
   })
 
   expect before Lab.quarantine(id) { Lab.notify(id) returned :ok }
@@ -129,7 +128,7 @@ test "a calibration stops the ladder at any step, even one that's waiting for a 
     }
 
     watchlist.record_calibration("scale", march(2), due: march(1))
-    expect run_daily(ladder, edit watchlist, 2, 31).is_empty()
+    expect run(ladder, edit watchlist, march(2).through(march(31))).is_empty()
     expect ladder.run_due(edit watchlist, date("9999-12-31")).is_empty()
     expect watchlist.get("scale")?.failure is none
   })
@@ -141,16 +140,21 @@ test "the same due date keeps its progress, and a new one needs a new notice" {
   runs.keeping(() => {
     ladder = usual_ladder([0, 1, 1])
     var watchlist = watching(["scale"], march(1))
-    expect run_daily(ladder, edit watchlist, 2, 2) == ["2 scale notify_owner"]
+    expect run(ladder, edit watchlist, [march(2)])
+      == ["03-02 scale due 03-01: notify_owner succeeded"]
     watchlist.watch("scale", march(1))
-    expect run_daily(ladder, edit watchlist, 3, 3) == ["3 scale copy_manager"]
+    expect run(ladder, edit watchlist, [march(3)])
+      == ["03-03 scale due 03-01: copy_manager succeeded"]
     if each(false, true) {
       watchlist.record_calibration("scale", march(3), due: march(1))
     }
 
     watchlist.watch("scale", march(15))
-    expect run_daily(ladder, edit watchlist, 4, 31)
-      == ["16 scale notify_owner", "17 scale copy_manager", "18 scale quarantine"]
+    expect run(ladder, edit watchlist, march(4).through(march(31))) == [
+      "03-16 scale due 03-15: notify_owner succeeded",
+      "03-17 scale due 03-15: copy_manager succeeded",
+      "03-18 scale due 03-15: quarantine succeeded",
+    ]
   })
 }
 
@@ -161,7 +165,8 @@ test "an instrument can be entered with a past calibration" {
     var watchlist = watching(["oven"], last_year)
     watchlist.record_calibration("oven", last_year, due: last_year)
     watchlist.watch("oven", march(1))
-    expect run_daily(usual_ladder([0, 1, 1]), edit watchlist, 2, 2) == ["2 oven notify_owner"]
+    expect run(usual_ladder([0, 1, 1]), edit watchlist, [march(2)])
+      == ["03-02 oven due 03-01: notify_owner succeeded"]
   })
 }
 
@@ -174,7 +179,8 @@ test "last year's calibration doesn't stop this year's notice" {
       march(15),
     )
     expect watchlist.get("bal")?.last_calibration is none
-    expect run_daily(usual_ladder([0, 3, 5]), edit watchlist, 16, 16) == ["16 bal notify_owner"]
+    expect run(usual_ladder([0, 3, 5]), edit watchlist, [march(16)])
+      == ["03-16 bal due 03-15: notify_owner succeeded"]
   })
 }
 
@@ -189,12 +195,12 @@ test "giving the next due date before the calibration doesn't stop next year's n
       "bal",
       next_year,
     )
-    expect watchlist.get("bal") is some(bal) and ladder.next_step(bal) == notice
+    expect next_step(ladder, watchlist, "bal") == notice
 
     watchlist.watch("bal", march(15))
     watchlist.record_calibration("bal", march(10), due: march(15))
     watchlist.watch("bal", next_year)
-    expect watchlist.get("bal") is some(bal) and ladder.next_step(bal) == notice
+    expect next_step(ladder, watchlist, "bal") == notice
     expect watchlist.record_calibration("bal", march(10), due: march(15)) fails :already_calibrated(
       "bal",
       march(10),
@@ -210,7 +216,7 @@ test "a stale row with a due date that was extended doesn't chase a calibrated i
     watchlist.watch("pip", extended)
     watchlist.record_calibration("pip", march(10), due: extended)
     expect watchlist.watch("pip", march(15)) fails :already_calibrated("pip", march(10))
-    expect run_daily(usual_ladder([0, 3, 5]), edit watchlist, 11, 31) == []
+    expect run(usual_ladder([0, 3, 5]), edit watchlist, march(11).through(march(31))) == []
   })
 }
 
@@ -218,11 +224,14 @@ test "a due date that's changed and changed back needs a new notice too" {
   runs.keeping(() => {
     ladder = usual_ladder([0, 1, 1])
     var watchlist = watching(["scale"], march(1))
-    expect run_daily(ladder, edit watchlist, 2, 3)
-      == ["2 scale notify_owner", "3 scale copy_manager"]
+    expect run(ladder, edit watchlist, march(2).through(march(3))) == [
+      "03-02 scale due 03-01: notify_owner succeeded",
+      "03-03 scale due 03-01: copy_manager succeeded",
+    ]
     watchlist.watch("scale", march(30))
     watchlist.watch("scale", march(1))
-    expect run_daily(ladder, edit watchlist, 4, 4) == ["4 scale notify_owner"]
+    expect run(ladder, edit watchlist, [march(4)])
+      == ["03-04 scale due 03-01: notify_owner succeeded"]
   })
 }
 
@@ -230,13 +239,15 @@ test "an owner keeps the whole delay, however overdue the instrument or wrong th
   runs.keeping(() => {
     ladder = usual_ladder([1, 2, 2])
     var watchlist = watching(["scale"], date("2020-01-01"))
-    expect run_daily(ladder, edit watchlist, 13, 13) == ["13 scale notify_owner"]
+    expect run(ladder, edit watchlist, [march(13)])
+      == ["03-13 scale due 2020-01-01: notify_owner succeeded"]
     expect ladder.run_due(edit watchlist, march(each(1..=12))) fails FutureSuccess {
       id: "scale",
       on: march(13),
     }
 
-    expect run_daily(ladder, edit watchlist, 13, 17) == ["17 scale copy_manager"]
+    expect run(ladder, edit watchlist, march(13).through(march(17)))
+      == ["03-17 scale due 2020-01-01: copy_manager succeeded"]
   })
 }
 
@@ -263,7 +274,7 @@ test "runs are refused after one with a wrong clock, until its instruments are d
     watchlist.watch("b", september)
     expect ladder.run_due(edit watchlist, march(17)).is_empty()
     expect ladder.run_due(edit watchlist, march(16)) fails FutureSuccess { id: "c", on: march(17) }
-    expect run_daily(ladder, edit watchlist, 22, 22) == ["22 c copy_manager"]
+    expect run(ladder, edit watchlist, [march(22)]) == ["03-22 c due 03-15: copy_manager succeeded"]
   })
 }
 
@@ -312,7 +323,8 @@ test "a stalled ladder can be started again without forgetting a calibration" {
 
     watchlist.watch("scale", date("9999-12-31"))
     watchlist.watch("scale", march(15))
-    expect run_daily(ladder, edit watchlist, 17, 17) == ["17 scale notify_owner"]
+    expect run(ladder, edit watchlist, [march(17)])
+      == ["03-17 scale due 03-15: notify_owner succeeded"]
     expect watchlist.watch("scale", march(5)) fails :already_calibrated(..)
   })
 }
@@ -325,8 +337,12 @@ test "changing the ladder can't make another step count as the notice" {
     second.add_step(:notify_owner, 0, notify)
     second.add_step(:quarantine, 0, quarantine)
     var watchlist = watching(["scale"], march(1))
-    expect run_daily(first, edit watchlist, 2, 2) == ["2 scale custom(\"reminder\")"]
-    expect run_daily(second, edit watchlist, 3, 3) == ["3 scale notify_owner", "3 scale quarantine"]
+    expect run(first, edit watchlist, [march(2)])
+      == ["03-02 scale due 03-01: custom(\"reminder\") succeeded"]
+    expect run(second, edit watchlist, [march(3)]) == [
+      "03-03 scale due 03-01: notify_owner succeeded",
+      "03-03 scale due 03-01: quarantine succeeded",
+    ]
   })
 
   expect before Lab.quarantine(id) { Lab.notify(id) returned :ok }

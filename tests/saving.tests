@@ -3,7 +3,7 @@ import recall { Watchlist }
 import runs
 
 import ../dates { date, march }
-import ./lab { Lab, WorkingLab, restarted, usual_ladder, watching }
+import ./lab { Lab, WorkingLab, restarted, run_usual, usual_ladder, watching }
 
 with Lab = WorkingLab {}
 
@@ -70,10 +70,7 @@ test "a replaced due date is settled, through restarts and a later calibration" 
   watchlist.record_calibration("pip", march(10), due: extended)
   watchlist = restarted(watchlist)
   expect watchlist.watch("pip", march(15)) fails :already_calibrated(..)
-  runs.keeping(() => {
-    expect usual_ladder([0, 3, 5]).run_due(edit watchlist, march(16)).is_empty()
-  })
-
+  expect run_usual(edit watchlist, [march(16)]) == []
   expect Lab.notify never called
 
   watchlist.watch("pip", shortened)
@@ -89,26 +86,7 @@ test "a save from before replaced due dates were kept still opens, with none kno
   )
 
   expect watchlist.get(each("a", "b"))?.replaced_dues.size == 0
-  runs.keeping(() => {
-    attempts = usual_ladder([0, 3, 5]).run_due(edit watchlist, march(19))
-    expect attempts.map(it => "{it.job.id} {it.job.action} {it.outcome}")
-      == ["b copy_manager succeeded"]
-  })
-}
-
-fn is_readable(action: Str, on: Str) -> Bool {
-  success = "\{\"action\":\"{action}\",\"on\":\"{on}\"}"
-  saved = `{"instruments":{"scale":{"due":"2027-03-01","done":[` + success + `]}}}`
-  json.try_decode<Watchlist>(saved) is not none
-}
-
-// A saved watchlist is refused if it has a quarantine with no notice, a step that ran too soon or a
-// release as a step.
-test is_readable {
-  "notify_owner", "2027-03-02" => true
-  "quarantine", "2027-03-02"   => false
-  "notify_owner", "2027-03-01" => false
-  "release", "2027-03-02"      => false
+  expect run_usual(edit watchlist, [march(19)]) == ["03-19 b due 03-15: copy_manager succeeded"]
 }
 
 test "a save can't have a release as its failing step" {
@@ -125,15 +103,19 @@ fn is_history_readable(done: [(Str, Int)]) -> Bool {
   json.try_decode<Watchlist>(saved) is not none
 }
 
-// It's also refused if no ladder could have run its steps in that order, on those days.
+// A save is refused if no ladder could have run its steps in that order, on those days.
 test is_history_readable {
-  [("notify_owner", 2), ("quarantine", 9)]                        => true
-  [("notify_owner", 2), ("quarantine", 2)]                        => true
-  [("copy_manager", 2), ("notify_owner", 3), ("quarantine", 4)]   => true
-  [("quarantine", 2), ("notify_owner", 9)]                        => false
-  [("notify_owner", 9), ("quarantine", 2)]                        => false
-  [("quarantine", 2), ("notify_owner", 2)]                        => false
-  [("notify_owner", 9), ("copy_manager", 8)]                      => false
-  [("notify_owner", 2), ("notify_owner", 2)]                      => false
+  [("notify_owner", 2)]                      => true
+  [("quarantine", 2)]                        => false
+  [("notify_owner", 1)]                      => false
+  [("release", 2)]                           => false
+  [("notify_owner", 2), ("quarantine", 9)]   => true
+  [("notify_owner", 2), ("quarantine", 2)]   => true
+  [("copy_manager", 2), ("notify_owner", 3), ("quarantine", 4)] => true
+  [("quarantine", 2), ("notify_owner", 9)]   => false
+  [("notify_owner", 9), ("quarantine", 2)]   => false
+  [("quarantine", 2), ("notify_owner", 2)]   => false
+  [("notify_owner", 9), ("copy_manager", 8)] => false
+  [("notify_owner", 2), ("notify_owner", 2)] => false
   [("notify_owner", 2), ("copy_manager", 3), ("notify_owner", 4)] => false
 }
