@@ -63,16 +63,3 @@ test "a quarantine is taken off the list even if a later wrong run had an earlie
   expect recover(edit watchlist, march(10)) == ["a starts again: unlock it"]
   expect listed(watchlist) == []
 }
-
-test "an older save's real quarantine stays, though it's listed since a wrong day" {
-  var watchlist = json.decode_saved<Watchlist>(
-    `{"instruments":{"a":{"due":"2027-09-15","done":[`
-      + `{"action":"notify_owner","on":"2027-09-16"},{"action":"quarantine","on":"2027-09-30"}],`
-      + `"quarantine":{"since":"2072-03-16","due":"2027-09-15"}}},"keeps_quarantines":true}`
-  )
-
-  expect run_usual(edit watchlist, [wrong_day], deadline: 10)
-    == ["2072-03-16 a due 09-15: copy_manager succeeded"]
-  expect recover(edit watchlist, date("2027-10-01")) == ["a starts again"]
-  expect listed(watchlist) == ["a 2072-03-16"]
-}

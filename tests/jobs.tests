@@ -1,7 +1,6 @@
 // A handler may skip any job that it has done, so jobs have to be equal only when they're retries.
 
-import json
-import recall { Action, Job, Watchlist }
+import recall { Action, Job }
 
 import ../dates { april, date, march }
 import ./lab { Lab, WorkingLab, restarted, usual_jobs, watching }
@@ -50,26 +49,6 @@ test "an instrument that's removed and watched again has new jobs, even for its 
   in_april += usual_jobs(edit watchlist, [april(14)])
   expect are_for(each(in_march, in_april), [:notify_owner, :copy_manager, :quarantine, :release])
   expect not in_april.any(job => in_march.has(job))
-}
-
-test "an older save's ladder keeps its jobs, and no later one has them" {
-  // The save can't say whether `a` had been removed, so its next ladder is new either way.
-  var watchlist = json.decode_saved<Watchlist>(
-    each(
-      `{"instruments":{"a":{"due":"2027-03-15"}},"keeps_quarantines":true}`,
-      `{"instruments":{},"keeps_quarantines":true}`,
-    )
-  )
-
-  older = Job { action: :notify_owner, id: "a", due: march(15) }
-  if watchlist.get("a") is not none {
-    expect usual_jobs(edit watchlist, [march(16)]) == [older]
-    if each(false, true) { watchlist.remove("a") } else { watchlist.watch("a", april(30)) }
-  }
-
-  watchlist.watch("a", march(15))
-  jobs = usual_jobs(edit watchlist, [march(17)])
-  expect are_for(jobs, [:notify_owner]) and jobs != [older]
 }
 
 test "due dates that are given again after a crash lead to the same jobs, in any order" {

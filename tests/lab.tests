@@ -2,9 +2,11 @@
 // order, and the helpers that the tests share.
 
 import json
-import recall { Calendar, Job, Ladder, NextStep, Outcome, StepFailed, Watchlist }
+import recall { Calendar, Job, Ladder, NextStep, Outcome, Quarantined, StepFailed, Watchlist }
 import runs
 import time { Date }
+
+import ../dates { march }
 
 pub port Lab {
   notify(id: Str) -> ok | down
@@ -105,3 +107,18 @@ pub fn run_usual(edit watchlist: Watchlist, days: [Date], deadline: Size? = none
 pub fn usual_jobs(edit watchlist: Watchlist, days: [Date]) -> List<Job> {
   runs.keeping(() => attempts_on(releasing_ladder(), edit watchlist, days).map(it => it.job))
 }
+
+// Takes instruments that are due on the 15th of March as far as quarantine, on the 26th.
+pub fn climb(edit watchlist: Watchlist) {
+  _ = run_usual(edit watchlist, [march(16), march(19), march(26)])
+}
+
+pub fn in_quarantine(ids: [Str]) -> Watchlist {
+  var watchlist = watching(ids, march(15))
+  climb(edit watchlist)
+  watchlist
+}
+
+// The rows that the quarantine list has for such an instrument.
+pub fn held(id: Str) -> Quarantined { Quarantined { id, since: march(26), is_ready: false } }
+pub fn ready(id: Str) -> Quarantined { Quarantined { ..held(id), is_ready: true } }

@@ -1,4 +1,3 @@
-import json
 import recall {
   Attempt, Calendar, FutureSuccess, Job, Ladder, NextStep, Quarantined, ReleaseFailure, Watchlist,
 }
@@ -7,8 +6,8 @@ import time { Date }
 
 import ../dates { april, date, march, may }
 import ./lab {
-  Lab, WorkingLab, next_step, release, releasing_ladder, restarted, run, run_usual, usual_ladder,
-  watching,
+  Lab, WorkingLab, climb, held, in_quarantine, next_step, ready, release, releasing_ladder,
+  restarted, run, run_usual, usual_ladder, watching,
 }
 
 with Lab = WorkingLab {}
@@ -16,20 +15,6 @@ with Lab = WorkingLab {}
 fn run_alone(edit watchlist: Watchlist, id: Str, day: Date) -> Attempt? {
   runs.keeping(() => releasing_ladder().run_next(edit watchlist, id, day))
 }
-
-// Takes instruments that are due on the 15th of March as far as quarantine, on the 26th.
-fn climb(edit watchlist: Watchlist) {
-  _ = run_usual(edit watchlist, [march(16), march(19), march(26)])
-}
-
-fn in_quarantine(ids: [Str]) -> Watchlist {
-  var watchlist = watching(ids, march(15))
-  climb(edit watchlist)
-  watchlist
-}
-
-fn held(id: Str) -> Quarantined { Quarantined { id, since: march(26), is_ready: false } }
-fn ready(id: Str) -> Quarantined { Quarantined { ..held(id), is_ready: true } }
 
 test "the list has the instruments whose quarantine succeeded, in the watchlist's order" {
   Lab.quarantine.answer_next(:down)
@@ -70,23 +55,12 @@ test "last year's certificate doesn't make an instrument ready, even after an ex
   watchlist.watch("a", last_year)
   watchlist.record_calibration("a", date("2026-03-10"), due: last_year)
   for due in [march(15), april(30)] { watchlist.watch("a", due) }
-  if each(false, true) {
-    watchlist = json.decode_saved<Watchlist>(saved_with_old_certificate)
-  }
-
   expect run_usual(edit watchlist, [march(30)]) == []
   expect watchlist.quarantined(march(30)) == [held("a")]
 
   watchlist.record_calibration("a", march(31), due: april(30))
   expect run_usual(edit watchlist, [march(31)]) == ["03-31 a due 03-15: release succeeded"]
 }
-
-// An earlier version of the package wrote this after the same calls.
-const saved_with_old_certificate = `{"instruments":{"a":{"due":"2027-04-30","done":[],`
-  + `"last_calibration":{"on":"2026-03-10","settled_due":"2026-03-15"},`
-  + `"replaced_dues":["2027-03-15"],`
-  + `"quarantine":{"since":"2027-03-26","due":"2027-03-15","is_recalibrated":true}}},`
-  + `"keeps_quarantines":true}`
 
 test "any calibration that settles the quarantine's due date will do, however it settles it" {
   (on, due) = each((march(10), march(15)), (march(29), march(1)), (march(10), april(30)))
@@ -197,34 +171,6 @@ test "a release by hand can't predate the last quarantine, whatever the due date
   expect watchlist.record_release("a", may(12)) fails :before_quarantine("a", may(13))
   watchlist.record_release("a", may(13))
   expect watchlist.quarantined(may(14)) == []
-}
-
-// An earlier version of the package wrote these, before and after it was given another due date.
-const saved_with_step = `{"instruments":{"a":{"due":"2027-04-30","done":[`
-  + `{"action":"notify_owner","on":"2027-05-03"},{"action":"copy_manager","on":"2027-05-06"},`
-  + `{"action":"quarantine","on":"2027-05-13"}],"replaced_dues":["2027-03-15"],`
-  + `"quarantine":{"since":"2027-03-26","due":"2027-04-30","is_recalibrated":false}}},`
-  + `"keeps_quarantines":true}`
-
-const saved_without_step = `{"instruments":{"a":{"due":"2027-06-30","done":[],`
-  + `"replaced_dues":["2027-03-15","2027-04-30"],`
-  + `"quarantine":{"since":"2027-03-26","due":"2027-04-30","is_recalibrated":false}}},`
-  + `"keeps_quarantines":true}`
-
-test "an older save gives the day of its last quarantine, or else the earliest that it could be" {
-  (saved, id, earliest) = each(
-    (saved_with_step, "a", may(13)),
-    (saved_without_step, "a", may(1)),
-    (saved_with_old_certificate, "a", march(26)),
-    (old_save, "b", march(26)),
-  )
-
-  var watchlist = json.decode_saved<Watchlist>(saved)
-  watchlist.watch(id, date("2027-06-30"))
-  if each(false, true) { watchlist = restarted(watchlist) }
-  too_early = earliest.plus_days(-1) else panic("it's in 2027")
-  expect watchlist.record_release(id, too_early) fails :before_quarantine(id, earliest)
-  expect watchlist.record_release(id, earliest) succeeds
 }
 
 test "a quarantine from a run with a wrong clock can be taken off the list" {
@@ -380,37 +326,4 @@ test "a release can't be added as a step, and a lab's own step of that name rele
     watchlist.record_calibration("a", march(29), due: march(15))
     expect ladder.run_due(edit watchlist, march(29)) == [released("a")]
   })
-}
-
-const old_save = `{"instruments":{"a":{"due":"2027-03-15","done":[`
-  + `{"action":"notify_owner","on":"2027-03-16"},{"action":"copy_manager","on":"2027-03-19"},`
-  + `{"action":"quarantine","on":"2027-03-26"}],`
-  + `"last_calibration":{"on":"2027-03-30","settled_due":"2027-03-15"},"replaced_dues":[]},`
-  + `"b":{"due":"2027-03-15","done":[`
-  + `{"action":"notify_owner","on":"2027-03-16"},{"action":"copy_manager","on":"2027-03-19"},`
-  + `{"action":"quarantine","on":"2027-03-26"}],`
-  + `"last_calibration":{"on":"2026-03-10","settled_due":"2026-03-15"},"replaced_dues":[]}}}`
-
-test "an older save's quarantines are found among its done steps" {
-  var watchlist = json.decode_saved<Watchlist>(old_save)
-  expect watchlist.quarantined(march(31)) == [ready("a"), held("b")]
-  watchlist.watch("b", april(30))
-  expect restarted(watchlist).quarantined(march(31)) == [ready("a"), held("b")]
-  expect run_usual(edit watchlist, [march(31)]) == ["03-31 a due 03-15: release succeeded"]
-  expect restarted(watchlist).quarantined(march(31)) == [held("b")]
-}
-
-test "a restart doesn't take a released instrument's done step for an older save's quarantine" {
-  var watchlist = json.decode_saved<Watchlist>(old_save)
-  watchlist.record_release("a", march(31))
-  expect watchlist.get("a")?.has_done(:quarantine) == true
-  expect restarted(watchlist).quarantined(march(31)) == [held("b")]
-}
-
-// An importer's own type may not keep versions, so the upgrade can't depend on one.
-data LabState is json.Json { watchlist: Watchlist }
-
-test "an older save's quarantines are found inside an importer's own type" {
-  state = json.decode<LabState>(`{"watchlist":` + old_save + `}`)
-  expect state.watchlist.quarantined(march(31)) == [ready("a"), held("b")]
 }

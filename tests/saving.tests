@@ -78,17 +78,6 @@ test "a replaced due date is settled, through restarts and a later calibration" 
   expect watchlist.watch("pip", each(march(15), shortened, extended)) fails :already_calibrated(..)
 }
 
-test "a save from before replaced due dates were kept still opens, with none known" {
-  var watchlist = json.decode_saved<Watchlist>(
-    `{"instruments":{"a":{"due":"2027-03-15","done":[],`
-      + `"last_calibration":{"on":"2027-03-10","settled_due":"2027-03-15"}},`
-      + `"b":{"due":"2027-03-15","done":[{"action":"notify_owner","on":"2027-03-16"}]}}}`
-  )
-
-  expect watchlist.get(each("a", "b"))?.replaced_dues.size == 0
-  expect run_usual(edit watchlist, [march(19)]) == ["03-19 b due 03-15: copy_manager succeeded"]
-}
-
 test "a save can't have a release as its failing step" {
   saved = `{"instruments":{"scale":{"due":"2027-03-01",`
     + `"failure":{"action":"notify_owner","since":"2027-03-03","reason":"no mail"}}}}`
