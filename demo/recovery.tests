@@ -1,9 +1,7 @@
 import ../dates { april, date, march }
-import ../tests/lab { Lab, WorkingLab, run_usual, watching }
+import ../tests/lab { Lab, WorkingLab, run_usual, watching, wrong_day }
 
 with Lab = WorkingLab {}
-
-const wrong_day = Date { year: 2072, month: 3, day: 16 }
 
 fn listed(watchlist: Watchlist) -> List<Text> {
   watchlist.quarantined(april(1)).map(row => "{row.id} {row.since}")
@@ -52,6 +50,20 @@ test "calibrations and settled dates are kept, even if the last day of all is on
   expect watchlist.watch("a", settled) fails :already_calibrated(..)
   expect run_usual(edit watchlist, [march(16)], deadline: 10)
     == ["03-16 a due 03-15: notify_owner succeeded"]
+}
+
+test "a ladder with no deadline starts again too, however far the wrong runs took it" {
+  (run_count, line) = each((1, "a starts again"), (3, "a starts again: unlock it"))
+  wrong_days = [wrong_day, date("2072-04-16"), date("2072-05-16")]
+  var watchlist = watching(["a"], march(5))
+  watchlist.record_calibration("a", march(1), due: march(5))
+  watchlist.watch("a", march(15))
+  _ = run_usual(edit watchlist, wrong_days[..run_count])
+
+  expect recover(edit watchlist, march(17)) == [line]
+  expect listed(watchlist) == []
+  expect run_usual(edit watchlist, [march(17)]) == ["03-17 a due 03-15: notify_owner succeeded"]
+  expect watchlist.watch("a", march(5)) fails :already_calibrated(..)
 }
 
 test "a quarantine is taken off the list even if a later wrong run had an earlier day" {

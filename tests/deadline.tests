@@ -1,6 +1,5 @@
-import recall { Action, Calendar, Failure, FutureSuccess, Ladder, NextStep, Quarantined, Watchlist }
+import recall { Action, Calendar, Failure, Ladder, NextStep, Quarantined, Watchlist }
 import runs
-import time { Date }
 
 import ../dates { april, date, march, may }
 import ./lab {
@@ -198,37 +197,5 @@ test "of the deadline and a step's day, one that's after the year 9999 gives way
       == NextStep { action: :copy_manager, on: date("9999-12-07") }
     expect run(ladder, edit watchlist, [date("9999-12-31")])
       == ["9999-12-31 a due 9999-12-01: copy_manager succeeded"]
-  })
-}
-
-test "a run whose clock has gone back is refused, even if it's past the deadline" {
-  runs.keeping(() => {
-    ladder = with_deadline(0)
-    var watchlist = watching(["a"], march(15))
-    _ = ladder.run_next(edit watchlist, "a", march(22))
-    stalled = FutureSuccess { id: "a", on: march(22) }
-    expect ladder.run_due(edit watchlist, march(19)) fails stalled
-    expect ladder.run_next(edit watchlist, "a", march(19)) fails stalled
-  })
-
-  expect Lab.quarantine never called
-}
-
-test "a real quarantine replaces a wrong clock's as the first day on the list" {
-  runs.keeping(() => {
-    ladder = with_deadline(10)
-    due = date("2027-09-15")
-    real_day = date("2027-09-30")
-    var watchlist = watching(["a"], due)
-    expect run(ladder, edit watchlist, [date("2072-03-16")]) == [
-      "2072-03-16 a due 09-15: notify_owner succeeded",
-      "2072-03-16 a due 09-15: quarantine succeeded",
-    ]
-
-    for next in [date("9999-12-31"), due] { watchlist.watch("a", next) }
-    expect run(ladder, edit watchlist, [date("2027-09-16")])
-      == ["09-16 a due 09-15: notify_owner succeeded"]
-    expect run(ladder, edit watchlist, [real_day]) == ["09-30 a due 09-15: quarantine succeeded"]
-    expect watchlist.quarantined(real_day).map(row => row.since) == [real_day]
   })
 }

@@ -40,6 +40,9 @@ pub fn release(job: Job) {
   if Lab.release(job.id) is :refused(reason) { fail StepFailed { reason } }
 }
 
+// What a clock that's far ahead gives as the day of a run.
+pub const wrong_day = Date { year: 2072, month: 3, day: 16 }
+
 pub fn usual_ladder(delays: [Size; 3], closures: [Date] = []) -> Ladder {
   var ladder = Ladder.new(Calendar.new(closures))
   ladder.add_step(:notify_owner, delays[0], notify)

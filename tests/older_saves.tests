@@ -5,7 +5,7 @@ import recall { Job, Watchlist }
 
 import ../dates { april, date, march, may }
 import ../demo/recovery { recover }
-import ./lab { Lab, WorkingLab, held, ready, restarted, run_usual, usual_jobs }
+import ./lab { Lab, WorkingLab, held, ready, restarted, run_usual, usual_jobs, wrong_day }
 
 with Lab = WorkingLab {}
 
@@ -125,7 +125,7 @@ const saved_with_wrong_first_day = `{"instruments":{"a":{"due":"2027-09-15","don
 
 test "an older save's real quarantine stays, though it's listed since a wrong day" {
   var watchlist = json.decode_saved<Watchlist>(saved_with_wrong_first_day)
-  expect run_usual(edit watchlist, [date("2072-03-16")], deadline: 10)
+  expect run_usual(edit watchlist, [wrong_day], deadline: 10)
     == ["2072-03-16 a due 09-15: copy_manager succeeded"]
   expect recover(edit watchlist, date("2027-10-01")) == ["a starts again"]
   expect watchlist.quarantined(april(1)).map(row => "{row.id} {row.since}") == ["a 2072-03-16"]

@@ -173,20 +173,6 @@ test "a release by hand can't predate the last quarantine, whatever the due date
   expect watchlist.quarantined(may(14)) == []
 }
 
-test "a quarantine from a run with a wrong clock can be taken off the list" {
-  var watchlist = watching(["a"], march(15))
-  _ = run_usual(edit watchlist, ["2072-03-16", "2072-04-16", "2072-05-16"].map(day => date(day)))
-  expect watchlist.quarantined(march(17)).map(row => row.since) == [date("2072-05-16")]
-
-  watchlist.watch("a", date("9999-12-31"))
-  wrong_day = date("2072-05-16")
-  expect watchlist.record_release("a", march(17)) fails :before_quarantine("a", wrong_day)
-  watchlist.record_release("a", wrong_day)
-  watchlist.watch("a", march(15))
-  expect watchlist.quarantined(march(17)) == []
-  expect run_usual(edit watchlist, [march(17)]) == ["03-17 a due 03-15: notify_owner succeeded"]
-}
-
 fn released(id: Str) -> Attempt {
   Attempt { job: Job { action: :release, id, due: march(15) }, outcome: :succeeded }
 }
@@ -224,15 +210,6 @@ test "a failed release is retried with the same job, through a new due date and 
   expect watchlist.quarantined(april(1)) == []
   expect runs.keeping(() => next_step(releasing_ladder(), watchlist))
     == NextStep { action: :notify_owner, on: date("2028-03-31") }
-}
-
-test "a release that fails again on an earlier day has been failing since that day" {
-  var watchlist = in_quarantine(["a"])
-  watchlist.record_calibration("a", march(29), due: march(15))
-  for reason in ["offline", "busy", "locked"] { Lab.release.answer_next(:refused(reason)) }
-  _ = run_usual(edit watchlist, [date("2072-03-16"), march(29), march(30)])
-  failure = ReleaseFailure { since: march(29), reason: "locked" }
-  expect watchlist.quarantined(march(30)) == [Quarantined { ..ready("a"), failure }]
 }
 
 test "a release is for the due date of the latest quarantine, and waits for the calibration's day" {

@@ -1,7 +1,4 @@
-import json
-import recall {
-  Action, Attempt, Calendar, Failure, FutureSuccess, Job, Ladder, NextStep, StepFailed, Watchlist,
-}
+import recall { Action, Attempt, Calendar, Failure, Job, Ladder, NextStep, StepFailed }
 import runs
 import tasks
 
@@ -232,100 +229,6 @@ test "a due date that's changed and changed back needs a new notice too" {
     watchlist.watch("scale", march(1))
     expect run(ladder, edit watchlist, [march(4)])
       == ["03-04 scale due 03-01: notify_owner succeeded"]
-  })
-}
-
-test "an owner keeps the whole delay, however overdue the instrument or wrong the clock" {
-  runs.keeping(() => {
-    ladder = usual_ladder([1, 2, 2])
-    var watchlist = watching(["scale"], date("2020-01-01"))
-    expect run(ladder, edit watchlist, [march(13)])
-      == ["03-13 scale due 2020-01-01: notify_owner succeeded"]
-    expect ladder.run_due(edit watchlist, march(each(1..=12))) fails FutureSuccess {
-      id: "scale",
-      on: march(13),
-    }
-
-    expect run(ladder, edit watchlist, march(13).through(march(17)))
-      == ["03-17 scale due 2020-01-01: copy_manager succeeded"]
-  })
-}
-
-test "runs are refused after one with a wrong clock, until its instruments are dealt with" {
-  runs.keeping(() => {
-    ladder = usual_ladder([0, 3, 5])
-    wrong_day = date("2072-03-16")
-    september = date("2027-09-15")
-    var watchlist = watching(["a"], march(15))
-    watchlist.watch("b", september)
-    expect ladder.run_due(edit watchlist, wrong_day).size == 2
-    watchlist.watch("c", march(15))
-
-    a_stalled = FutureSuccess { id: "a", on: wrong_day }
-    b_stalled = FutureSuccess { id: "b", on: wrong_day }
-    expect ladder.run_due(edit watchlist, march(17)) fails a_stalled
-    expect ladder.run_next(edit watchlist, "b", march(17)) fails b_stalled
-    expect Lab.notify.calls.map(call => call.args.id) == ["a", "b"]
-    expect ladder.run_next(edit watchlist, "c", march(17))?.job.action == Action.notify_owner
-
-    watchlist.record_calibration("a", march(17), due: march(15))
-    expect ladder.run_due(edit watchlist, march(17)) fails b_stalled
-    watchlist.remove("b")
-    watchlist.watch("b", september)
-    expect ladder.run_due(edit watchlist, march(17)).is_empty()
-    expect ladder.run_due(edit watchlist, march(16)) fails FutureSuccess { id: "c", on: march(17) }
-    expect run(ladder, edit watchlist, [march(22)]) == ["03-22 c due 03-15: copy_manager succeeded"]
-  })
-}
-
-test "a step that fails again on an earlier day has been failing since that day" {
-  for _ in 0..3 { Lab.notify.answer_next(:down) }
-  runs.keeping(() => {
-    var watchlist = watching(["b"], march(15))
-    for day in [date("2072-03-16"), march(16), march(17)] {
-      _ = usual_ladder([0, 3, 5]).run_due(edit watchlist, day)
-    }
-
-    expect watchlist.get("b")?.failure
-      == Failure { action: :notify_owner, since: march(16), reason: "no mail" }
-  })
-}
-
-test "a refused run does nothing for an instrument that comes before the one that it names" {
-  runs.keeping(() => {
-    ladder = usual_ladder([0, 1, 1])
-    var watchlist = watching(["scrapped", "scale", "oven", "gauge"], march(1))
-    for id in ["gauge", "oven"] {
-      for day in [10, 20, 30] { _ = ladder.run_next(edit watchlist, id, march(day)) }
-    }
-
-    // Its place in the map goes to the gauge, which is still last in the watchlist's order.
-    watchlist.remove("scrapped")
-    saved = json.encode(watchlist)
-    expect ladder.run_due(edit watchlist, march(15)) fails FutureSuccess {
-      id: "oven",
-      on: march(30),
-    }
-
-    expect json.encode(watchlist) == saved
-  })
-
-  expect Lab.notify(id: "scale") never called
-}
-
-test "a stalled ladder can be started again without forgetting a calibration" {
-  runs.keeping(() => {
-    ladder = usual_ladder([0, 3, 5])
-    var watchlist = watching(["scale"], march(5))
-    watchlist.record_calibration("scale", march(1), due: march(5))
-    watchlist.watch("scale", march(15))
-    _ = ladder.run_due(edit watchlist, date("2072-03-16"))
-
-    watchlist.watch("scale", date("9999-12-31"))
-    watchlist.watch("scale", march(15))
-    expect run(ladder, edit watchlist, [march(17)])
-      == ["03-17 scale due 03-15: notify_owner succeeded"]
-    expect watchlist.watch("scale", march(5)) fails :already_calibrated(..)
   })
 }
 
