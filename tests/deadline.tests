@@ -1,3 +1,5 @@
+// How a deadline brings quarantine forward.
+
 import recall { Action, Calendar, Failure, Ladder, NextStep, Quarantined, Watchlist }
 import runs
 

@@ -1,3 +1,5 @@
+// What a save holds, and which saves are refused. older_saves.tests has those of earlier versions.
+
 import json
 import recall { Watchlist }
 import runs
