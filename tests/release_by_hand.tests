@@ -2,6 +2,7 @@
 
 import recall { Quarantined, Watchlist }
 import runs
+import time { Date }
 
 import ../dates { april, date, march, may }
 import ./lab { Lab, WorkingLab, held, in_quarantine, restarted, run, run_usual, usual_ladder }
@@ -44,17 +45,6 @@ test "a release by hand leaves the ladder's progress, and a later quarantine has
   expect watchlist.quarantined(april(5)) == [Quarantined { ..held("a"), since: april(5) }]
 }
 
-test "a release by hand can't be dated before the quarantine" {
-  var watchlist = in_quarantine(["a"])
-  expect watchlist.record_release("a", march(each(10, 15))) fails :before_quarantine("a", march(26))
-  expect watchlist.record_release("a", march(20)) fails :overdue("a", march(15))
-  expect watchlist.quarantined(march(29)) == [held("a")]
-
-  watchlist.watch("a", april(30))
-  watchlist.record_release("a", march(29))
-  expect watchlist.quarantined(march(29)) == []
-}
-
 // The first quarantine is on the 26th of March, and the second is on the 13th of May.
 fn quarantined_twice() -> Watchlist {
   var watchlist = in_quarantine(["a"])
@@ -63,38 +53,48 @@ fn quarantined_twice() -> Watchlist {
   watchlist
 }
 
-test "a release by hand is judged by the last quarantine, and not by the first" {
-  var watchlist = restarted(quarantined_twice())
-  expect watchlist.record_release("a", april(1)) fails :before_quarantine("a", may(13))
+test "a release by hand can't predate the last quarantine, whatever due dates have followed it" {
+  // Each case has the day of the last quarantine, and the due dates that are given after it.
+  (locked_on, later_dues): (Date, List<Date>) = each(
+    (march(26), []),
+    (march(26), [may(31), march(15)]),
+    (may(13), []),
+    (may(13), [may(31), april(30)]),
+    (may(13), [march(15)]),
+  )
 
-  watchlist.record_calibration("a", may(14), due: april(30))
-  expect watchlist.record_release("a", may(12)) fails :before_quarantine("a", may(13))
-  watchlist.record_release("a", may(13))
-  expect watchlist.record_release("a", may(12)) fails :not_in_quarantine("a")
-}
+  has_restarts = each(false, true)
+  var watchlist = if locked_on == may(13) { quarantined_twice() } else { in_quarantine(["a"]) }
+  for next in later_dues { watchlist.watch("a", next) }
+  if has_restarts { watchlist = restarted(watchlist) }
 
-test "changing the due date and changing it back doesn't let a release be backdated" {
-  var once = in_quarantine(["a"])
-  for due in [may(31), march(15)] { once.watch("a", due) }
-  expect once.record_release("a", march(10)) fails :before_quarantine("a", march(26))
-  once.record_calibration("a", march(24), due: march(15))
-  expect once.record_release("a", march(25)) fails :before_quarantine("a", march(26))
-  once.record_release("a", march(26))
+  due = watchlist.get("a")?.due else panic("a is watched")
+  too_early = march(1).through(locked_on).filter(day => day < locked_on)
+  for day in too_early {
+    if day <= due {
+      expect watchlist.record_release("a", day) fails :before_quarantine("a", locked_on)
+    } else {
+      expect watchlist.record_release("a", day) fails :overdue("a", due)
+    }
+  }
 
-  var twice = quarantined_twice()
-  for due in [may(31), april(30)] { twice.watch("a", due) }
-  expect twice.record_release("a", april(each(1, 30))) fails :before_quarantine("a", may(13))
-}
-
-test "a release by hand can't predate the last quarantine, whatever the due date is now" {
-  var watchlist = quarantined_twice()
-  watchlist.watch("a", march(15))
-  expect watchlist.record_release("a", march(10)) fails :before_quarantine("a", may(13))
   expect watchlist.quarantined(may(14)) == [held("a")]
 
-  watchlist.watch("a", date("2027-06-30"))
-  watchlist = restarted(watchlist)
-  expect watchlist.record_release("a", may(12)) fails :before_quarantine("a", may(13))
-  watchlist.record_release("a", may(13))
+  // A calibration on any day, or an extension, leaves only the quarantine's day in the way.
+  if each(march(24), may(14), none) is some(on) {
+    watchlist.record_calibration("a", on, due)
+  } else {
+    watchlist.watch("a", date("2027-06-30"))
+  }
+
+  if has_restarts { watchlist = restarted(watchlist) }
+  for day in too_early {
+    expect watchlist.record_release("a", day) fails :before_quarantine("a", locked_on)
+  }
+
+  watchlist.record_release("a", locked_on)
   expect watchlist.quarantined(may(14)) == []
+  for day in too_early {
+    expect watchlist.record_release("a", day) fails :not_in_quarantine("a")
+  }
 }
