@@ -14,10 +14,11 @@ type Name = scale | oven
 type Due = Int where 1 <= it <= 4
 type Day = Int where 1 <= it <= 10
 
-// These are positions in `actions`.
-type Stage = Int where 0 <= it <= 2
-
-const actions: List<Action> = [:notify_owner, :quarantine, :release]
+table Stage  | action: Action {
+  notice     | :notify_owner
+  quarantine | :quarantine
+  release    | :release
+}
 
 type Call =
   | watch(Name, Due)
@@ -58,10 +59,10 @@ fn make(call: Call, edit watchlist: Watchlist, edit history: List<Event>) {
 }
 
 fn run(turn: Turn, edit watchlist: Watchlist) -> List<Attempt> {
-  failing = turn.failing.map(stage => actions[stage])
+  failing = turn.failing.map(stage => stage.action)
   runs.keeping(() => {
     var ladder = Ladder.new(Calendar.new())
-    for action in actions[..2] {
+    for action in [Action.notify_owner, :quarantine] {
       ladder.add_step(action, 0, job => if job.action == failing { fail StepFailed { reason: "" } })
     }
 

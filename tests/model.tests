@@ -9,14 +9,21 @@ import ../dates { march }
 import ./lab { Lab, releasing_ladder, restarted, watching }
 
 type Name = scale | oven
-type Stage = Int where 0 <= it <= 3
 type Delay = Int where 0 <= it <= 3
 type Deadline = Int where 0 <= it <= 10
 type Lead = Int where 1 <= it <= 4
 type Shift = Int where -3 <= it <= 3
 
+// The three steps are in the order of their delays.
+table Stage    | action: Action {
+  notice       | :notify_owner
+  manager_copy | :copy_manager
+  quarantine   | :quarantine
+  release      | :release
+}
+
 // What happens on a day, before the ladder is run. `failing` has the stages whose handlers are
-// down, and the last stage is the release.
+// down.
 type Day { is_closed: Bool, failing: List<Stage>, event: Event? }
 
 type Event =
@@ -26,8 +33,6 @@ type Event =
   | skip_run
 
 type Days = List<Day> where it.size <= 30
-
-const actions: List<Action> = [:notify_owner, :copy_manager, :quarantine]
 
 // Days are numbered from the 1st of March. `waited` counts the working days since the delay began,
 // and `overdue_for` counts those since the due date.
@@ -91,19 +96,19 @@ fn FlakyLab.set_failing(edit self, today: Int, take stages: List<Stage>) {
 
 FlakyLab is Lab {
   fn notify(self, _id: Str) -> Lab.notify {
-    if @failing.has(0) { :down } else { :ok }
+    if @failing.has(:notice) { :down } else { :ok }
   }
 
   fn copy_manager(self, _id: Str) -> Lab.copy_manager {
-    if @failing.has(1) { :down } else { :ok }
+    if @failing.has(:manager_copy) { :down } else { :ok }
   }
 
   fn quarantine(self, _id: Str) -> Lab.quarantine {
-    if @failing.has(2) { :down } else { :ok }
+    if @failing.has(:quarantine) { :down } else { :ok }
   }
 
   fn release(self, _id: Str) -> Lab.release {
-    if @failing.has(3) { :refused("offline on {@today}") } else { :ok }
+    if @failing.has(:release) { :refused("offline on {@today}") } else { :ok }
   }
 }
 
@@ -122,20 +127,27 @@ fn Modeled.run(
   reached = if is_working { 1 } else { 0 }
   is_past_deadline = deadline is some(allowed) and @overdue_for + reached > allowed
   while @is_overdue(today) and @done.size < 3 {
-    is_forced = is_past_deadline and @done.has(0) and not @done.has(2)
-    stage: Stage = if is_forced or @done.has(1) { 2 } else if @done.has(0) { 1 } else { 0 }
-    if not is_forced and @waited + reached <= delays[stage] { break }
+    is_forced = is_past_deadline and @done.has(:notice) and not @done.has(:quarantine)
+    stage: Stage = if is_forced or @done.has(:manager_copy) {
+      :quarantine
+    } else if @done.has(:notice) {
+      :manager_copy
+    } else {
+      :notice
+    }
+
+    if not is_forced and @waited + reached <= delays[Int(stage)] { break }
     has_failed = failing.has(stage)
-    tried.push((actions[stage], @due, not has_failed))
+    tried.push((stage.action, @due, not has_failed))
     if has_failed { break }
-    if stage == 2 { @history.push(:quarantined(today, @due)) }
+    if stage == :quarantine { @history.push(:quarantined(today, @due)) }
     @done.push(stage)
     @waited = 0
   }
 
   if @is_ready(today) and @quarantines().last() is some((_, due)) {
-    tried.push((:release, due, not failing.has(3)))
-    if failing.has(3) { @history.push(:release_failed(today)) } else { @history.clear() }
+    tried.push((:release, due, not failing.has(:release)))
+    if failing.has(:release) { @history.push(:release_failed(today)) } else { @history.clear() }
   }
 
   tried
