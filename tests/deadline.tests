@@ -87,6 +87,25 @@ test "quarantine wins a tie, holds up the other step while it fails, and is retr
   expect Lab.copy_manager never called
 }
 
+test "a quarantine's failure replaces the overtaken step's, whose first day then starts again" {
+  for _ in 0..2 { Lab.copy_manager.answer_next(:down) }
+  Lab.quarantine.answer_next(:down)
+  runs.keeping(() => {
+    ladder = with_deadline(10)
+    var watchlist = notified(ladder)
+    _ = run(ladder, edit watchlist, [march(19), march(30)])
+    expect watchlist.get("a")?.failure
+      == Failure { action: :quarantine, since: march(30), reason: "no register" }
+
+    expect run(ladder, edit watchlist, [march(31)]) == ["03-31 a due 03-15: quarantine succeeded"]
+    expect watchlist.get("a")?.failure is none
+
+    _ = run(ladder, edit watchlist, [april(5)])
+    expect watchlist.get("a")?.failure
+      == Failure { action: :copy_manager, since: april(5), reason: "no manager" }
+  })
+}
+
 test "a calibration or a new due date escapes the deadline, and a calibration stops what it overtook" {
   runs.keeping(() => {
     ladder = with_deadline(10)
@@ -115,6 +134,21 @@ test "a deadline does nothing until the ladder has a quarantine step" {
 
     ladder.add_step(:quarantine, 5, quarantine)
     expect run(ladder, edit watchlist, [march(17)]) == ["03-17 a due 03-15: quarantine succeeded"]
+  })
+}
+
+test "a lab's own step that's named quarantine isn't hurried, and puts nothing on the list" {
+  runs.keeping(() => {
+    var ladder = Ladder.new(Calendar.new())
+    ladder.add_step(:notify_owner, 0, notify)
+    ladder.add_step(:custom("quarantine"), 2, _ => {})
+    ladder.set_deadline(0)
+    var watchlist = notified(ladder)
+    expect next_step(ladder, watchlist) == NextStep { action: :custom("quarantine"), on: march(18) }
+    expect run(ladder, edit watchlist, [march(18)])
+      == [`03-18 a due 03-15: custom("quarantine") succeeded`]
+    expect watchlist.quarantined(march(18)) == []
+    expect watchlist.record_release("a", march(18)) fails :not_in_quarantine("a")
   })
 }
 

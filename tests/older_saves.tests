@@ -123,6 +123,16 @@ const saved_with_wrong_first_day = `{"instruments":{"a":{"due":"2027-09-15","don
   + `{"action":"notify_owner","on":"2027-09-16"},{"action":"quarantine","on":"2027-09-30"}],`
   + `"quarantine":{"since":"2072-03-16","due":"2027-09-15"}}},"keeps_quarantines":true}`
 
+test "an older save's first day is read as it was written, and doesn't hold up a release by hand" {
+  var watchlist = json.decode_saved<Watchlist>(saved_with_wrong_first_day)
+  watchlist.watch("a", date("2027-12-31"))
+  watchlist = restarted(watchlist)
+  locked_on = date("2027-09-30")
+  expect watchlist.quarantined(locked_on).map(row => row.since) == [wrong_day]
+  expect watchlist.record_release("a", date("2027-09-29")) fails :before_quarantine("a", locked_on)
+  expect watchlist.record_release("a", locked_on) succeeds
+}
+
 test "an older save's real quarantine stays, though it's listed since a wrong day" {
   var watchlist = json.decode_saved<Watchlist>(saved_with_wrong_first_day)
   expect run_usual(edit watchlist, [wrong_day], deadline: 10)

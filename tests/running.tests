@@ -1,11 +1,14 @@
 // How a run takes an instrument's steps in order, and retries those that fail.
 
-import recall { Action, Attempt, Calendar, Failure, Job, Ladder, StepFailed }
+import recall { Action, Attempt, Calendar, Failure, Job, Ladder, NextStep, StepFailed }
 import runs
 import tasks
 
 import ../dates { march }
-import ./lab { Lab, WorkingLab, notify, quarantine, run, usual_ladder, watching }
+import ./lab {
+  Lab, WorkingLab, copy_manager, next_step, notify, quarantine, releasing_ladder, run, run_usual,
+  usual_ladder, watching,
+}
 
 with Lab = WorkingLab {}
 
@@ -126,6 +129,48 @@ test "changing the ladder can't make another step count as the notice" {
   })
 
   expect before Lab.quarantine(id) { Lab.notify(id) returned :ok }
+}
+
+test "a step that's added before one that's done is next, and counts from the latest success" {
+  var watchlist = watching(["a"], march(15))
+  expect run_usual(edit watchlist, [march(16), march(19)])
+    == ["03-16 a due 03-15: notify_owner succeeded", "03-19 a due 03-15: copy_manager succeeded"]
+
+  runs.keeping(() => {
+    var ladder = Ladder.new(Calendar.new())
+    ladder.add_step(:notify_owner, 0, notify)
+    ladder.add_step(:custom("reminder"), 2, _ => {})
+    ladder.add_step(:copy_manager, 3, copy_manager)
+    ladder.add_step(:quarantine, 5, quarantine)
+    expect next_step(ladder, watchlist) == NextStep { action: :custom("reminder"), on: march(23) }
+    expect run(ladder, edit watchlist, [march(22), march(23)])
+      == [`03-23 a due 03-15: custom("reminder") succeeded`]
+    expect next_step(ladder, watchlist) == NextStep { action: :quarantine, on: march(30) }
+  })
+}
+
+test "a failing step that's dropped from the ladder stays as the failure until the next attempt" {
+  Lab.copy_manager.answer_next(:down)
+  var watchlist = watching(["a"], march(15))
+  _ = run_usual(edit watchlist, [march(16), march(19)])
+  runs.keeping(() => {
+    var ladder = Ladder.new(Calendar.new())
+    ladder.add_step(:notify_owner, 0, notify)
+    ladder.add_step(:quarantine, 5, quarantine)
+    expect run(ladder, edit watchlist, [march(22)]) == []
+    expect watchlist.get("a")?.failure
+      == Failure { action: :copy_manager, since: march(19), reason: "no manager" }
+
+    expect run(ladder, edit watchlist, [march(23)]) == ["03-23 a due 03-15: quarantine succeeded"]
+    expect watchlist.get("a")?.failure is none
+  })
+}
+
+test "an id that isn't watched has nothing to run, and that's no error" {
+  var watchlist = watching(["a"], march(15))
+  runs.keeping(() => {
+    expect releasing_ladder().run_next(edit watchlist, "z", march(18)) is none
+  })
 }
 
 test "a handler is given its job, and may wait" {

@@ -4,8 +4,8 @@ import json
 import recall { Watchlist }
 import runs
 
-import ../dates { date, march }
-import ./lab { Lab, WorkingLab, restarted, run_usual, usual_ladder, watching }
+import ../dates { april, date, march }
+import ./lab { Lab, WorkingLab, climb, restarted, run_usual, usual_ladder, watching }
 
 with Lab = WorkingLab {}
 
@@ -47,6 +47,37 @@ test "the saved form has the progress, the failure and the calibration" {
       + `"ladder_number":0}},"keeps_quarantines":true,"first_ladder_number":0}`
 
   expect json.encode(json.decode_saved<Watchlist>(saved)) == saved
+}
+
+const saved_in_quarantine = `{"instruments":{"a":{"due":"2027-04-30","done":[],`
+  + `"last_calibration":{"on":"2027-03-29","settled_due":"2027-04-30"},"replaced_dues":[],`
+  + `"quarantine":{"since":"2027-03-26","due":"2027-03-15","is_recalibrated":true,`
+  + `"failure":{"since":"2027-03-29","reason":"offline"},`
+  + `"ladder_number":1,"last_success":"2027-03-26"},"ladder_number":2}},`
+  + `"keeps_quarantines":true,"first_ladder_number":1}`
+
+test "the saved form has the quarantine, its failed release and the ladders' numbers" {
+  var watchlist = watching(["b"], march(15))
+  watchlist.remove("b")
+  watchlist.watch("a", march(15))
+  climb(edit watchlist)
+  watchlist.watch("a", april(30))
+  watchlist.record_calibration("a", march(29), due: april(30))
+  Lab.release.answer_next(:refused("offline"))
+  expect run_usual(edit watchlist, [march(29)]) == ["03-29 a due 03-15: release failed: offline"]
+  expect json.encode(watchlist) == saved_in_quarantine
+  expect json.encode(restarted(watchlist)) == saved_in_quarantine
+}
+
+test "a save's is_recalibrated is believed, even if the quarantine's due date is settled" {
+  var watchlist = json.decode_saved<Watchlist>(saved_in_quarantine)
+  expect watchlist.quarantined(march(30)).map(row => row.is_ready) == [true]
+  expect run_usual(edit watchlist, [march(30)]) == ["03-30 a due 03-15: release succeeded"]
+
+  edited = saved_in_quarantine.replace(`"is_recalibrated":true`, `"is_recalibrated":false`)
+  watchlist = json.decode_saved<Watchlist>(edited)
+  expect watchlist.quarantined(march(30)).map(row => row.is_ready) == [false]
+  expect run_usual(edit watchlist, [march(30)]) == []
 }
 
 test "a restart keeps an earlier calibration's due date, until a calibration passes it" {
