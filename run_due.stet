@@ -7,58 +7,8 @@ part of recall
 // call retries that one.
 pub fn Ladder.run_due(self, edit watchlist: Watchlist, today: Date) -> List<Attempt>
     fails FutureSuccess uses tasks {
-  claim before call_handler(job, _) {
-    (old watchlist).get(job.id) is some(instrument)
-      and not instrument.is_calibrated()
-      and instrument.due.is_before(today)
-      and (job.action != :quarantine
-        or instrument.has_done(:notify_owner)
-        or has_succeeded(job.id, :notify_owner))
-  }
-
-  // No step is tried twice, whether it succeeded in an earlier run or has been tried in this one.
-  claim before call_handler(job, _) {
-    not has_done(old watchlist, job.id, job.action)
-      and not has_succeeded(job.id, job.action)
-      and not has_failed(job.id, job.action)
-  }
-
-  // Only an instrument that's ready is released, and none is tried twice.
-  claim before call_releaser(job, _) {
-    is_ready_job(job, old watchlist, today) and not has_tried_release(job.id)
-  }
-
-  claim before call_releaser(job, _) { has_settled_quarantine(old watchlist, job.id) }
-
-  // Every step is judged by the day that was given, so none runs before its delay has passed.
-  claim before Ladder.run_next(_, _, _, day) { day == today }
-
-  claim has_same_dates(old watchlist, watchlist)
-  claim counts_only_successes(old watchlist, watchlist)
-  claim adds_only_today(old watchlist, watchlist, today)
-  claim if succeeds { tracks_quarantines(old watchlist, watchlist, today) }
-
-  // The run finishes its work, however many instruments and steps there are.
-  claim if succeeds {
-    every id: Text { @is_caught_up(watchlist, id, today) }
-  }
-
-  // Nothing but its own failure keeps an instrument out of quarantine once the deadline has come.
-  claim if succeeds {
-    every id: Text {
-      if watchlist.get(id) is some(instrument) and @is_past_deadline(instrument, today) {
-        has_failed(id, :quarantine)
-      }
-    }
-  }
-
-  claim if succeeds {
-    every id: Text {
-      if @owes_release(old watchlist, id, today) { has_tried_release(id) }
-    }
-  }
-
-  // It doesn't pass in silence over an instrument whose delay counts from a day that hasn't come.
+  // The clock: a run doesn't pass in silence over an instrument whose delay counts from a day that
+  // hasn't come.
   claim if succeeds {
     every id: Text { not is_stalled(watchlist, id, today) }
   }
@@ -75,8 +25,62 @@ pub fn Ladder.run_due(self, edit watchlist: Watchlist, today: Date) -> List<Atte
     call_handler never called and call_releaser never called and identical(watchlist, old watchlist)
   }
 
+  // Which steps: only an overdue instrument is chased, and none is quarantined before its notice.
+  claim before call_handler(job, _) {
+    (old watchlist).get(job.id) is some(instrument)
+      and not instrument.is_calibrated()
+      and instrument.due.is_before(today)
+      and (job.action != :quarantine
+        or instrument.has_done(:notify_owner)
+        or has_succeeded(job.id, :notify_owner))
+  }
+
+  // No step is tried twice, whether it succeeded in an earlier run or has been tried in this one.
+  claim before call_handler(job, _) {
+    not has_done(old watchlist, job.id, job.action)
+      and not has_succeeded(job.id, job.action)
+      and not has_failed(job.id, job.action)
+  }
+
+  // Every step is judged by the day that was given, so none runs before its delay has passed.
+  claim before Ladder.run_next(_, _, _, day) { day == today }
+
+  // The run finishes its work, however many instruments and steps there are.
+  claim if succeeds {
+    every id: Text { @is_caught_up(watchlist, id, today) }
+  }
+
+  // The deadline: once it has come, nothing but its own failure keeps an instrument out of
+  // quarantine.
+  claim if succeeds {
+    every id: Text {
+      if watchlist.get(id) is some(instrument) and @is_past_deadline(instrument, today) {
+        has_failed(id, :quarantine)
+      }
+    }
+  }
+
+  // Releases: each instrument that's ready is tried once, and no other is.
+  claim before call_releaser(job, _) {
+    is_ready_job(job, old watchlist, today) and not has_tried_release(job.id)
+  }
+
+  claim before call_releaser(job, _) { has_settled_quarantine(old watchlist, job.id) }
+  claim if succeeds {
+    every id: Text {
+      if @owes_release(old watchlist, id, today) { has_tried_release(id) }
+    }
+  }
+
+  // The attempts: there's one for each call of a handler, which says how it ended.
   claim if succeeds { reports_calls(result) }
   claim if succeeds { has_every_call(result) }
+
+  // The watchlist: it changes only as the handlers' answers call for.
+  claim has_same_dates(old watchlist, watchlist)
+  claim counts_only_successes(old watchlist, watchlist)
+  claim adds_only_today(old watchlist, watchlist, today)
+  claim if succeeds { tracks_quarantines(old watchlist, watchlist, today) }
 
   ids = watchlist.ids()
   for at, id in ids {

@@ -9,10 +9,23 @@ pub fn Ladder.run_next(self, edit watchlist: Watchlist, id: Str, today: Date) ->
     fails FutureSuccess uses tasks {
   spec was = (old watchlist).get(id)
 
-  claim call_handler.calls.size + call_releaser.calls.size <= 1
+  // The clock: a run is refused exactly if its own instrument is stalled, and it never leaves one
+  // that wasn't so.
+  claim fails == is_stalled(old watchlist, id, today)
+  claim if fails problem {
+    problem.id == id and explains_stall(problem, old watchlist, today) and call_handler never called
+  }
 
-  // Unless the run is refused, a step's handler is called exactly when a step is due, and it's
-  // called for that step.
+  claim if succeeds { not is_stalled(watchlist, id, today) }
+
+  // One call at most: a run that calls no handler does nothing.
+  claim call_handler.calls.size + call_releaser.calls.size <= 1
+  claim if call_handler never called and call_releaser never called {
+    (fails or result is none) and identical(watchlist, old watchlist)
+  }
+
+  // Which step: unless the run is refused, a step's handler is called exactly when a step is due,
+  // and it's called for that step.
   claim call_handler called == (succeeds and was is some(instrument) and @is_due(instrument, today))
   claim before call_handler(job, _) {
     job.id == id
@@ -22,7 +35,12 @@ pub fn Ladder.run_next(self, edit watchlist: Watchlist, id: Str, today: Date) ->
       and @due_action(instrument, today) == job.action
   }
 
-  // Before the deadline's day, a run takes just the step that it would take with no deadline.
+  // Whatever `next_step` says, no handler is called when that would do harm.
+  claim before call_handler(job, _) {
+    was is some(instrument) and is_harmless(job, instrument, today)
+  }
+
+  // The deadline: before its day, a run takes just the step that it would take with no deadline.
   claim if was is some(instrument) and not @is_past_deadline(instrument, today) {
     call_handler called == (@due_in_turn(instrument, today) is not none)
   }
@@ -38,45 +56,12 @@ pub fn Ladder.run_next(self, edit watchlist: Watchlist, id: Str, today: Date) ->
             >= allowed))
   }
 
-  // Whatever `next_step` says, no handler is called when that would do harm.
-  claim before call_handler(job, _) {
-    was is some(instrument) and is_harmless(job, instrument, today)
-  }
-
-  // Unless the run is refused, the release handler is called exactly when the instrument is ready.
-  claim call_releaser called == (succeeds and @owes_release(old watchlist, id, today))
-  claim before call_releaser(job, _) { job.id == id and is_ready_job(job, old watchlist, today) }
-
-  // Whatever "ready" means, nothing is unlocked that this package would be chasing today.
-  claim before call_releaser(_, _) {
-    was is some(instrument) and instrument.quarantine is not none and not @is_due(instrument, today)
-  }
-
-  // Nor is anything unlocked until a calibration has dealt with what it was locked for.
-  claim before call_releaser(job, _) { has_settled_quarantine(old watchlist, job.id) }
-
-  claim counts_only_successes(old watchlist, watchlist)
-  claim adds_only_today(old watchlist, watchlist, today)
-  claim tracks_quarantines(old watchlist, watchlist, today)
-
-  // A success goes last in `done`, with today's date, so the next step's delay counts from today.
+  // A step that succeeds: it goes last in `done`, with today's date, so the next step's delay
+  // counts from today. The attempt says so, and the instrument has no `failure`.
   claim every call_handler(job, _) returned _ {
     job.id == id
       and watchlist.get(id) is some(now)
       and now.done.last() == Success { action: job.action, on: today }
-  }
-
-  // A step that fails is still the next one, and is still due, so the next call retries it.
-  claim if call_handler failed _ {
-    was is some(earlier)
-      and watchlist.get(id) is some(later)
-      and @next_step(later) == @next_step(earlier)
-      and @due_action(later, today) == @due_action(earlier, today)
-  }
-
-  // The attempt that's returned, and the instrument's `failure`, say what really happened.
-  claim if call_handler never called and call_releaser never called {
-    (fails or result is none) and identical(watchlist, old watchlist)
   }
 
   claim every call_handler(job, _) returned _ {
@@ -85,6 +70,15 @@ pub fn Ladder.run_next(self, edit watchlist: Watchlist, id: Str, today: Date) ->
       and watchlist.get(id)?.failure is none
   }
 
+  // A step that fails: it's still the next one, and is still due, so the next call retries it.
+  claim if call_handler failed _ {
+    was is some(earlier)
+      and watchlist.get(id) is some(later)
+      and @next_step(later) == @next_step(earlier)
+      and @due_action(later, today) == @due_action(earlier, today)
+  }
+
+  // The attempt and the instrument's `failure` have its reason.
   claim every call_handler(job, _) failed problem {
     succeeds
       and result == Attempt { job, outcome: :failed(problem.reason) }
@@ -99,6 +93,20 @@ pub fn Ladder.run_next(self, edit watchlist: Watchlist, id: Str, today: Date) ->
         }
   }
 
+  // Releases: unless the run is refused, the release handler is called exactly when the instrument
+  // is ready.
+  claim call_releaser called == (succeeds and @owes_release(old watchlist, id, today))
+  claim before call_releaser(job, _) { job.id == id and is_ready_job(job, old watchlist, today) }
+
+  // Whatever "ready" means, nothing is unlocked that this package would be chasing today.
+  claim before call_releaser(_, _) {
+    was is some(instrument) and instrument.quarantine is not none and not @is_due(instrument, today)
+  }
+
+  // Nor is anything unlocked until a calibration has dealt with what it was locked for.
+  claim before call_releaser(job, _) { has_settled_quarantine(old watchlist, job.id) }
+
+  // The attempt says how the release ended.
   claim every call_releaser(job, _) returned _ {
     succeeds and result == Attempt { job, outcome: :succeeded }
   }
@@ -107,12 +115,17 @@ pub fn Ladder.run_next(self, edit watchlist: Watchlist, id: Str, today: Date) ->
     succeeds and result == Attempt { job, outcome: :failed(problem.reason) }
   }
 
-  // A step never makes an instrument ready.
-  claim if @owes_release(watchlist, id, today) { @owes_release(old watchlist, id, today) }
-
+  // The watchlist: it changes only as the handler's answer calls for.
+  claim counts_only_successes(old watchlist, watchlist)
+  claim adds_only_today(old watchlist, watchlist, today)
+  claim tracks_quarantines(old watchlist, watchlist, today)
   claim if call_handler never called { watchlist.get(id)?.failure == was?.failure }
+  claim watched.is_same_apart_from(id, old watchlist, watchlist)
+  claim has_same_dates(old watchlist, watchlist)
 
-  // Unless a step succeeded, there's no more to do for this instrument in this run.
+  // For the proof of `run_due`: a step never makes an instrument ready, and unless a step
+  // succeeded, there's no more to do for this instrument in this run.
+  claim if @owes_release(watchlist, id, today) { @owes_release(old watchlist, id, today) }
   claim if succeeds
       and result is some(attempt)
       and attempt.outcome is :succeeded
@@ -123,17 +136,6 @@ pub fn Ladder.run_next(self, edit watchlist: Watchlist, id: Str, today: Date) ->
   } else {
     fails or @is_caught_up(watchlist, id, today)
   }
-
-  // It's refused exactly if its own instrument is stalled, and it never leaves one that wasn't so.
-  claim fails == is_stalled(old watchlist, id, today)
-  claim if fails problem {
-    problem.id == id and explains_stall(problem, old watchlist, today) and call_handler never called
-  }
-
-  claim if succeeds { not is_stalled(watchlist, id, today) }
-
-  claim watched.is_same_apart_from(id, old watchlist, watchlist)
-  claim has_same_dates(old watchlist, watchlist)
 
   check_clock(watchlist, id, today)
   if @run_release(edit watchlist, id, today) is some(attempt) { return attempt }
