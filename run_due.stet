@@ -91,22 +91,9 @@ pub fn Ladder.run_due(self, edit watchlist: Watchlist, today: Date) -> List<Atte
 
   var attempts = List<Attempt>()
   for at, id in ids {
-    invariant reports_calls(attempts) and has_every_call(attempts)
-    invariant every call_handler(job, _) failed _ { ids[..at].has(job.id) }
-    invariant every other in ids[..at] { @is_caught_up(watchlist, other, today) }
-    invariant has_same_dates(old watchlist, watchlist)
-    invariant counts_only_successes(old watchlist, watchlist)
-    invariant adds_only_today(old watchlist, watchlist, today)
-    invariant tracks_quarantines(old watchlist, watchlist, today)
-    invariant every other: Text {
-      ids[..at].has(other) or watchlist.get(other) == (old watchlist).get(other)
-    }
-
-    invariant every call_handler(job, _) returned _ { ids[..at].has(job.id) }
-    invariant only_tried_releases_of(ids[..at])
-    invariant every other in ids[..at] {
-      if @owes_release(old watchlist, other, today) { has_tried_release(other) }
-    }
+    invariant accounts_for_calls(attempts, old watchlist, watchlist, today)
+    invariant @has_finished(ids[..at], old watchlist, watchlist, today)
+    invariant has_changed_only(ids[..at], old watchlist, watchlist)
 
     if @run_release(edit watchlist, id, today) is some(attempt) {
       attempts.push(attempt)
@@ -116,23 +103,10 @@ pub fn Ladder.run_due(self, edit watchlist: Watchlist, today: Date) -> List<Atte
 
     // Each success uses up a step, so this is enough to climb the whole ladder.
     for climbed in 0..@steps.size {
-      invariant reports_calls(attempts) and has_every_call(attempts)
-      invariant every call_handler(job, _) failed _ { ids[..at].has(job.id) }
-      invariant every other in ids[..at] { other == id or @is_caught_up(watchlist, other, today) }
-      invariant @has_climbed(watchlist, id, climbed)
-      invariant has_same_dates(old watchlist, watchlist)
-      invariant counts_only_successes(old watchlist, watchlist)
-      invariant adds_only_today(old watchlist, watchlist, today)
-      invariant tracks_quarantines(old watchlist, watchlist, today)
-      invariant every other: Text {
-        other == id or ids[..at].has(other) or watchlist.get(other) == (old watchlist).get(other)
-      }
-
-      invariant every call_handler(job, _) returned _ { job.id == id or ids[..at].has(job.id) }
-      invariant only_tried_releases_of(ids[..at]) and not @owes_release(watchlist, id, today)
-      invariant every other in ids[..at] {
-        if @owes_release(old watchlist, other, today) { has_tried_release(other) }
-      }
+      invariant accounts_for_calls(attempts, old watchlist, watchlist, today)
+      invariant @has_finished(ids[..at], old watchlist, watchlist, today)
+      invariant has_changed_only(ids[..at + 1], old watchlist, watchlist)
+      invariant @has_climbed(watchlist, id, climbed) and not @owes_release(watchlist, id, today)
 
       attempt = @run_next(edit watchlist, id, today) else break
       attempts.push(attempt)

@@ -1,6 +1,46 @@
-// The terms that only the proof of `run_due` needs. They state no rule.
+// What holds partway through `run_due`. Only its loops' invariants use these, and they state no
+// rule.
 
 part of recall
+
+// The attempts and the watchlist agree with the calls of handlers so far.
+spec fn accounts_for_calls(
+  attempts: [Attempt],
+  earlier: Watchlist,
+  later: Watchlist,
+  today: Date,
+) -> Bool {
+  reports_calls(attempts)
+    and has_every_call(attempts)
+    and has_same_dates(earlier, later)
+    and counts_only_successes(earlier, later)
+    and adds_only_today(earlier, later, today)
+    and tracks_quarantines(earlier, later, today)
+}
+
+// These instruments need no more from this run. A failure or a release ends an instrument's turn,
+// so no other has had either.
+spec fn Ladder.has_finished(
+  self,
+  ids: [Text],
+  earlier: Watchlist,
+  later: Watchlist,
+  today: Date,
+) -> Bool {
+  (every id in ids { @is_caught_up(later, id, today) })
+    and (every id in ids {
+      if @owes_release(earlier, id, today) { has_tried_release(id) }
+    })
+    and (every call_handler(job, _) failed _ { ids.has(job.id) })
+    and (every call_releaser(job, _) returned _ { ids.has(job.id) })
+    and every call_releaser(job, _) failed _ { ids.has(job.id) }
+}
+
+// Any other instrument is as it was, and has had no step succeed.
+spec fn has_changed_only(ids: [Text], earlier: Watchlist, later: Watchlist) -> Bool {
+  (every id: Text { ids.has(id) or later.get(id) == earlier.get(id) })
+    and every call_handler(job, _) returned _ { ids.has(job.id) }
+}
 
 // At least this many steps are done. They're the first ones, unless a quarantine has overtaken one.
 spec fn Ladder.has_climbed(self, watchlist: Watchlist, id: Str, count: Int) -> Bool {
@@ -12,9 +52,4 @@ spec fn Ladder.has_climbed(self, watchlist: Watchlist, id: Str, count: Int) -> B
         })
     }
   }
-}
-
-spec fn only_tried_releases_of(ids: [Text]) -> Bool {
-  (every call_releaser(job, _) returned _ { ids.has(job.id) })
-    and every call_releaser(job, _) failed _ { ids.has(job.id) }
 }
