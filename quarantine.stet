@@ -32,13 +32,11 @@ pub fn Instrument.is_ready(self, day: Date) -> Bool {
     and not @is_overdue(day)
 }
 
-// The day that the quarantine step last succeeded, or if that isn't known, the earliest that it
-// could be.
+// The first day that a release by hand may have.
 fn Quarantine.earliest_release(self) -> Date {
   claim every day: Date { precedes_quarantine(self, day) == day.is_before(result) }
 
-  if @last_success is some(day) { return day }
-  if @due.plus_days(1) is some(first_overdue) { max(@since, first_overdue) } else { @since }
+  @last_success else @earliest_possible_success()
 }
 
 // Records that staff released an instrument by hand, such as after granting an extension. That
@@ -139,23 +137,6 @@ pub fn Watchlist.quarantined(self, day: Date) -> List<Quarantined> {
   })
 }
 
-// The oldest saves only have a quarantine among their done steps. No step runs for a due date
-// that's settled, so if it's settled now, a calibration was recorded after the quarantine. Later
-// ones keep the quarantine, but may only have its day among those steps, which `watch` clears.
-fn Instrument.recover_quarantine(edit self, is_kept: Bool) {
-  day = @done.first_where(success => success.action == :quarantine)?.on else return
-  if not is_kept {
-    @quarantine = Quarantine {
-      since: day,
-      due: @due,
-      is_recalibrated: @is_calibrated(),
-      ladder_number: @ladder_number,
-    }
-  }
-
-  if edit @quarantine is some(quarantine) { quarantine.last_success = day }
-}
-
 // The claims use these three and not the code's own tests, so that a slip there can't change them
 // too.
 spec fn is_past_due(instrument: Instrument, day: Date) -> Bool {
@@ -163,13 +144,12 @@ spec fn is_past_due(instrument: Instrument, day: Date) -> Bool {
     and not is_settled(instrument.last_calibration, instrument.due)
 }
 
-// The day is known to be before the quarantine step last succeeded. No step succeeds before the
-// first day after its due date.
+// The day is known to be before the quarantine step last succeeded.
 spec fn precedes_quarantine(quarantine: Quarantine, day: Date) -> Bool {
   if quarantine.last_success is some(last) {
     day < last
   } else {
-    day < quarantine.since or (quarantine.due.plus_days(1) is some(overdue) and day < overdue)
+    precedes_any_success(quarantine, day)
   }
 }
 
@@ -201,30 +181,10 @@ pub spec fn with_failure(was: Quarantine, today: Date, reason: Str) -> Quarantin
 }
 
 // Whatever is in quarantine in the first watchlist is in the second too, since that day or earlier.
-spec fn keeps_quarantines(first: Watchlist, second: Watchlist) -> Bool {
+spec fn ends_no_quarantine(first: Watchlist, second: Watchlist) -> Bool {
   every id: Text {
     if first.get(id)?.quarantine is some(was) {
       second.get(id)?.quarantine is some(now) and now.since <= was.since
     }
-  }
-}
-
-// An instrument is read as it was saved, apart from what its done steps say of its quarantine.
-spec fn is_recovered_from(saved: Instrument, loaded: Instrument, is_kept: Bool) -> Bool {
-  if saved.has_done(:quarantine) and (not is_kept or saved.quarantine is not none) {
-    loaded == Instrument { ..saved, quarantine: loaded.quarantine }
-      and loaded.quarantine is some(quarantine)
-      and quarantine.last_success is some(day)
-      and saved.done.has(Success { action: :quarantine, on: day })
-      and if is_kept and saved.quarantine is some(kept) {
-        quarantine == Quarantine { ..kept, last_success: day }
-      } else {
-        quarantine.since == day
-          and quarantine.due == saved.due
-          and quarantine.ladder_number == saved.ladder_number
-          and quarantine.is_recalibrated == is_settled(saved.last_calibration, saved.due)
-      }
-  } else {
-    loaded == saved
   }
 }

@@ -1,7 +1,7 @@
 // The instruments that a lab watches, with their due dates and calibrations, and how far each
 // one has come up the ladder.
 
-part quarantine
+part quarantine, saves
 
 must only panic explicitly
 
@@ -142,13 +142,7 @@ WatchError is Shown {
 
 // A Map can only remove an entry quickly by moving another, so `arrival` keeps the order.
 type Entry { instrument: Instrument, arrival: Int }
-  // A quarantine has the day of a step that's done. This isn't on Instrument, as older saves break
-  // it.
-  claim if @instrument.quarantine is some(quarantine) {
-    every success in @instrument.done {
-      if success.action == :quarantine { quarantine.last_success == success.on }
-    }
-  }
+  claim is_upgraded(@instrument)
 
 // Each instrument counts its own ladders, so if calls are repeated after a crash, the order of the
 // due dates that they give can't change a job. One that's added starts at `first_ladder_number`,
@@ -162,67 +156,14 @@ pub type Watchlist { entries: Map<Text, Entry>, next_arrival: Int, first_ladder_
 
   // A quarantine ends only by a release or removal, and begins only with a step.
   claim every method except [remove, record_release, record_release_outcome] {
-    keeps_quarantines(old self, self)
+    ends_no_quarantine(old self, self)
   }
 
-  claim every method except [record_outcome] { keeps_quarantines(self, old self) }
+  claim every method except [record_outcome] { ends_no_quarantine(self, old self) }
 
   // A ladder keeps its number, and none is ever free to be used again, even after a removal.
   claim every method except [watch, remove] { keeps_ladder_numbers(old self, self) }
   claim every method { frees_no_ladder_number(old self, self) }
-
-// A program saves this between runs. Handlers can't be saved, so it builds its Ladder anew each
-// time.
-pub Watchlist is Json { is_saved = true }
-
-// The instruments are saved in order, so their arrivals needn't be. A quarantine step stays done
-// after a release, so it takes `keeps_quarantines` to tell a released instrument from one in an
-// older save. A version wouldn't do, as it isn't written inside an importer's own unversioned type.
-// Every ladder in an older save is number 0, and so were any that it had removed.
-pub data SavedWatchlist {
-  instruments: Map<Text, Instrument>,
-  keeps_quarantines: Bool = false,
-  first_ladder_number: Int = 1,
-}
-
-pub Watchlist is StandIn {
-  fn stand_in(self) -> SavedWatchlist {
-    claim every id: Text { result.instruments.get(id) == @get(id) }
-    claim result.keeps_quarantines
-    claim result.first_ladder_number == @first_ladder_number
-
-    SavedWatchlist {
-      instruments: Map.of(@ids(), id => (id, @entries[id].instrument)),
-      keeps_quarantines: true,
-      first_ladder_number: @first_ladder_number,
-    }
-  }
-
-  fn from_stand_in(take saved: SavedWatchlist) -> Watchlist? {
-    claim result is some(loaded) and every id: Text {
-      if saved.instruments.get(id) is some(was) {
-        loaded.get(id) is some(now) and is_recovered_from(was, now, saved.keeps_quarantines)
-      } else {
-        loaded.get(id) is none
-      }
-    }
-
-    claim result?.first_ladder_number == saved.first_ladder_number
-
-    var entries = Map<Text, Entry>()
-    for id, was in saved.instruments {
-      var instrument = was
-      instrument.recover_quarantine(is_kept: saved.keeps_quarantines)
-      entries[id] = Entry { instrument, arrival: entries.size }
-    }
-
-    Watchlist {
-      entries,
-      next_arrival: entries.size,
-      first_ladder_number: saved.first_ladder_number,
-    }
-  }
-}
 
 pub fn Watchlist.new() -> Watchlist {
   claim every id: Text { result.get(id) is none }

@@ -1,4 +1,4 @@
-// Opens saves as earlier versions of the package wrote them.
+// Opens saves as earlier versions of the package wrote them. saves.stet lists the kinds.
 
 import json
 import recall { Job, Watchlist }
