@@ -137,9 +137,9 @@ pub fn recover(edit watchlist: Watchlist, today: Date) -> List<Text> {
 
     due = instrument.due
     is_wrongly_locked = has_wrong_quarantine(instrument, today)
-    far_off = postpone(edit watchlist, id)
 
-    // A release can't be dated before the wrong run, or on a day when the instrument is overdue.
+    // Only another due date restarts a ladder, so this gives one and then puts the real one back.
+    far_off = postpone(edit watchlist, id)
     if is_wrongly_locked { watchlist.record_release(id, on: far_off) }
     watchlist.watch(id, due)
     report.push(
@@ -157,7 +157,9 @@ fn has_wrong_quarantine(instrument: Instrument, today: Date) -> Bool {
     and today < (quarantine.last_success else quarantine.since)
 }
 
-// Gives an instrument the last due date that no calibration has settled, and returns that.
+// Gives an instrument the latest due date that `watch` accepts, and returns that. A release can't
+// be dated before the wrong run, or on a day when the instrument is overdue, so this goes as far as
+// it can, to the year 9999. It only steps back from a date that a calibration has settled.
 fn postpone(edit watchlist: Watchlist, id: Str) -> Date {
   var due = Date { year: 9999, month: 12, day: 31 }
   loop {

@@ -1,11 +1,11 @@
-// Which instruments are locked in the asset register, and when each may be released.
+// How a quarantine begins and ends, and which instruments are in one.
 
 part of watched
 
 // This outlasts the ladder that led to it. `since` is the first day in quarantine. `due` and
 // `ladder_number` are those for which the quarantine step last succeeded, and `last_success` is the
-// day that it did, unless an older save had forgotten that. `is_recalibrated` says whether a
-// calibration has been recorded since then. Dates can't say that, as certificates arrive late.
+// day that it did, unless an older save had forgotten that. `is_recalibrated` says whether any
+// calibration has been recorded since then, whatever its date and whichever due date it was for.
 pub data Quarantine {
   since: Date,
   due: Date,
@@ -18,12 +18,28 @@ pub data Quarantine {
 // A release that has failed on every attempt, with their earliest day and the latest one's reason.
 pub data ReleaseFailure { since: Date, reason: Text }
 
+// The quarantine step has succeeded. If the instrument was in quarantine already, all that's kept
+// of that is an earlier first day.
+fn Instrument.begin_quarantine(edit self, today: Date) {
+  @quarantine = Quarantine {
+    since: min(@quarantine?.since else today, today),
+    due: @due,
+    ladder_number: @ladder_number,
+    last_success: today,
+    is_recalibrated: false,
+    failure: none,
+  }
+}
+
 fn Instrument.is_overdue(self, day: Date) -> Bool { @due.is_before(day) and not @is_calibrated() }
 
 // Whether the instrument is in quarantine, and a run on this day may release it.
 pub fn Instrument.is_ready(self, day: Date) -> Bool {
   claim result == may_release(self, day)
 
+  // `is_recalibrated` isn't enough, since last year's certificate sets it too. Any calibration that
+  // settles the due date also sets it, so it only decides the answer for a save that was edited to
+  // say false. That save is believed, and its instrument stays locked.
   @quarantine is some(quarantine)
     and quarantine.is_recalibrated
     and @has_settled(quarantine.due)
@@ -91,7 +107,7 @@ internal fn Watchlist.record_release_outcome(edit self, id: Str, today: Date, ou
       ..was,
       quarantine: match outcome {
         :succeeded => none
-        :failed(reason) => with_failure(quarantine, today, reason)
+        :failed(reason) => after_failed_release(quarantine, today, reason)
       },
     }
 
@@ -173,7 +189,7 @@ pub spec fn fresh_quarantine(was: Instrument, today: Date) -> Quarantine {
 }
 
 // What a failed release leaves.
-pub spec fn with_failure(was: Quarantine, today: Date, reason: Str) -> Quarantine {
+pub spec fn after_failed_release(was: Quarantine, today: Date, reason: Str) -> Quarantine {
   Quarantine {
     ..was,
     failure: ReleaseFailure { since: min(was.failure?.since else today, today), reason },

@@ -13,7 +13,7 @@ must only panic explicitly
 import time { Date }
 
 import ./steps { Releaser, Step, call_handler, call_releaser }
-import ./watched { fresh_quarantine, is_settled, may_release, with_failure }
+import ./watched { after_failed_release, fresh_quarantine, is_settled, may_release }
 import ./workdays
 
 pub type Calendar = workdays.Calendar

@@ -27,7 +27,7 @@ fn Ladder.run_release(self, edit watchlist: Watchlist, id: Str, today: Date) -> 
   // Nothing changes but this instrument's quarantine.
   claim tracks_quarantines(old watchlist, watchlist, today)
   claim watched.is_same_apart_from(id, old watchlist, watchlist)
-  claim has_same_dates(old watchlist, watchlist)
+  claim keeps_ladders_and_calibrations(old watchlist, watchlist)
   claim watchlist.get(id)?.done == (old watchlist).get(id)?.done
   claim watchlist.get(id)?.failure == (old watchlist).get(id)?.failure
 

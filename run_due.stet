@@ -77,7 +77,7 @@ pub fn Ladder.run_due(self, edit watchlist: Watchlist, today: Date) -> List<Atte
   claim if succeeds { has_every_call(result) }
 
   // The watchlist: it changes only as the handlers' answers call for.
-  claim has_same_dates(old watchlist, watchlist)
+  claim keeps_ladders_and_calibrations(old watchlist, watchlist)
   claim counts_only_successes(old watchlist, watchlist)
   claim adds_only_today(old watchlist, watchlist, today)
   claim if succeeds { tracks_quarantines(old watchlist, watchlist, today) }

@@ -121,7 +121,7 @@ pub fn Ladder.run_next(self, edit watchlist: Watchlist, id: Str, today: Date) ->
   claim tracks_quarantines(old watchlist, watchlist, today)
   claim if call_handler never called { watchlist.get(id)?.failure == was?.failure }
   claim watched.is_same_apart_from(id, old watchlist, watchlist)
-  claim has_same_dates(old watchlist, watchlist)
+  claim keeps_ladders_and_calibrations(old watchlist, watchlist)
 
   // For the proof of `run_due`: a step never makes an instrument ready, and unless a step
   // succeeded, there's no more to do for this instrument in this run.

@@ -107,12 +107,12 @@ spec fn tracks_quarantines(earlier: Watchlist, later: Watchlist, today: Date) ->
     and (every call_releaser(job, _) returned _ { later.get(job.id)?.quarantine is none })
     and every call_releaser(job, _) failed problem {
       earlier.get(job.id)?.quarantine is some(was)
-        and later.get(job.id)?.quarantine == with_failure(was, today, problem.reason)
+        and later.get(job.id)?.quarantine == after_failed_release(was, today, problem.reason)
     }
 }
 
 // A run changes no due date, no ladder's number and no calibration.
-spec fn has_same_dates(earlier: Watchlist, later: Watchlist) -> Bool {
+spec fn keeps_ladders_and_calibrations(earlier: Watchlist, later: Watchlist) -> Bool {
   every id: Text {
     later.get(id)?.due == earlier.get(id)?.due
       and later.get(id)?.ladder_number == earlier.get(id)?.ladder_number

@@ -1,5 +1,5 @@
 // The instruments that a lab watches, with their due dates and calibrations, and how far each
-// one has come up the ladder.
+// one has come up the ladder. Its parts have the quarantines, and the saved form.
 
 part quarantine, saves
 
@@ -94,16 +94,7 @@ fn Instrument.record_outcome(edit self, action: Action, today: Date, outcome: Ou
     :succeeded => {
       @done.push(Success { action, on: today })
       @failure = none
-      if action == :quarantine {
-        @quarantine = Quarantine {
-          since: min(@quarantine?.since else today, today),
-          due: @due,
-          ladder_number: @ladder_number,
-          last_success: today,
-          is_recalibrated: false,
-          failure: none,
-        }
-      }
+      if action == :quarantine { @begin_quarantine(today) }
     }
     :failed(reason) => {
       since = if @failure is some(earlier) and earlier.action == action {

@@ -12,7 +12,7 @@ spec fn accounts_for_calls(
 ) -> Bool {
   reports_calls(attempts)
     and has_every_call(attempts)
-    and has_same_dates(earlier, later)
+    and keeps_ladders_and_calibrations(earlier, later)
     and counts_only_successes(earlier, later)
     and adds_only_today(earlier, later, today)
     and tracks_quarantines(earlier, later, today)
