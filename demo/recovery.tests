@@ -1,5 +1,6 @@
 import ../dates { april, date, march }
 import ../tests/lab { Lab, WorkingLab, run_usual, watching, wrong_day }
+import ../tests/older_saves { saved_with_wrong_first_day }
 
 with Lab = WorkingLab {}
 
@@ -74,4 +75,12 @@ test "a quarantine is taken off the list even if a later wrong run had an earlie
     == ["2050-03-16 a due 2050-03-15: notify_owner succeeded"]
   expect recover(edit watchlist, march(10)) == ["a starts again: unlock it"]
   expect listed(watchlist) == []
+}
+
+test "an older save's real quarantine stays, though it's listed since a wrong day" {
+  var watchlist = json.decode_saved<Watchlist>(saved_with_wrong_first_day)
+  expect run_usual(edit watchlist, [wrong_day], deadline: 10)
+    == ["2072-03-16 a due 09-15: copy_manager succeeded"]
+  expect recover(edit watchlist, date("2027-10-01")) == ["a starts again"]
+  expect listed(watchlist) == ["a 2072-03-16"]
 }

@@ -4,7 +4,6 @@ import json
 import recall { Job, Watchlist }
 
 import ../dates { april, date, march, may }
-import ../demo/recovery { recover }
 import ./lab { Lab, WorkingLab, held, ready, restarted, run_usual, usual_jobs, wrong_day }
 
 with Lab = WorkingLab {}
@@ -119,7 +118,7 @@ test "an older save gives the day of its last quarantine, or else the earliest t
 }
 
 // A wrong clock quarantined this instrument, and then a real run did, which kept the first day.
-const saved_with_wrong_first_day = `{"instruments":{"a":{"due":"2027-09-15","done":[`
+pub const saved_with_wrong_first_day = `{"instruments":{"a":{"due":"2027-09-15","done":[`
   + `{"action":"notify_owner","on":"2027-09-16"},{"action":"quarantine","on":"2027-09-30"}],`
   + `"quarantine":{"since":"2072-03-16","due":"2027-09-15"}}},"keeps_quarantines":true}`
 
@@ -131,12 +130,4 @@ test "an older save's first day is read as it was written, and doesn't hold up a
   expect watchlist.quarantined(locked_on).map(row => row.since) == [wrong_day]
   expect watchlist.record_release("a", date("2027-09-29")) fails :before_quarantine("a", locked_on)
   expect watchlist.record_release("a", locked_on) succeeds
-}
-
-test "an older save's real quarantine stays, though it's listed since a wrong day" {
-  var watchlist = json.decode_saved<Watchlist>(saved_with_wrong_first_day)
-  expect run_usual(edit watchlist, [wrong_day], deadline: 10)
-    == ["2072-03-16 a due 09-15: copy_manager succeeded"]
-  expect recover(edit watchlist, date("2027-10-01")) == ["a starts again"]
-  expect watchlist.quarantined(april(1)).map(row => "{row.id} {row.since}") == ["a 2072-03-16"]
 }
