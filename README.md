@@ -4,8 +4,25 @@ A Stet package that chases instruments which are past their calibration due date
 
 ## Using it
 
-Add it with `stet add PATH/TO/recall lab/recall`. This is a job to run once a day:
+Make a project, and add the package to it. Put this folder's full path in place of `PATH/TO/recall`.
 
+<!-- example: setup -->
+```sh
+stet new lab tool empty
+cd lab
+stet add PATH/TO/recall lab/recall
+```
+
+The job writes letters and saves its watchlist, so it needs permission to edit those files. In package.stet, add this line just below `may run nothing`, with the same indentation:
+
+<!-- example: job-limits -->
+```text
+  may edit letters, letters/*.txt, watchlist.json
+```
+
+Then replace src/main.stet with this:
+
+<!-- example: job -->
 ```stet
 import io
 import json
@@ -60,6 +77,16 @@ fn main() -> u8 {
 
   0
 }
+```
+
+Run it once a day with `stet run`, always from the project's folder. With no save, it watches one sample instrument, which is long past its deadline. So the first run writes the owner's notice in letters/, saves watchlist.json and prints this, with the date of your run:
+
+<!-- example: job-output -->
+```text
+Quarantining scale-7
+scale-7 notify_owner succeeded
+scale-7 quarantine succeeded
+scale-7 has been in quarantine since 2027-01-07, and is not ready for release
 ```
 
 demo/main.stet plays out two weeks, with a closure, a retry and a calibration. To see it, run `stet run demo/main.stet`.
@@ -122,6 +149,17 @@ The due date that you name is believed, however long before it the calibration w
 
 Run this once on the save, with the real date. It starts each ladder again that would have a run refused, in one pass, and takes seconds for 300,000 instruments. It calls no handler, leaves the other instruments alone, and keeps calibrations and settled dates. Check the date, since it takes any later day for a wrong run's.
 
+In the daily job's project, add these lines to the end of package.stet:
+
+<!-- example: recovery-limits -->
+```text
+limits src/recovery/main.stet
+  may edit watchlist.json
+```
+
+Save this as src/recovery/main.stet:
+
+<!-- example: recovery -->
 ```stet
 import io
 import json
@@ -184,6 +222,13 @@ fn main() -> u8 {
   io.save("watchlist.json", json.encode(watchlist))
   0
 }
+```
+
+Run it from the project's folder, with today's date in place of this one:
+
+<!-- example: recovery-command -->
+```sh
+stet run src/recovery/main.stet -- 2027-03-10
 ```
 
 - The wrong run's handlers did run, so withdraw any notice that shouldn't have been sent, and unlock the instruments that this tells you to. It has taken those off the quarantine list.

@@ -1,20 +1,22 @@
 #!/bin/sh
-# Builds the daily job exactly as README.md prints it, and runs it on saves that were edited by hand.
+# Builds the daily job as README.md says to, and runs it with no save and on saves edited by hand.
 # It reads the real clock, so the dates that it has to act on are in the past.
 set -eu
 
-folder=$PWD/tmp/readme_job
-rm -rf "$folder"
-mkdir -p "$folder"
-awk '/^```/ { block += 1; next } block == 1' README.md | sed 's|lab/recall|recall|' >"$folder/main.stet"
-stet build "$folder/main.stet" --dev -o "$folder/job"
-cd "$folder"
+. test/readme.sh
+enter_new_project
+stet build src/main.stet --dev -o job
 
-fail() {
-  echo "$1" >&2
-  cat output >&2
-  exit 1
+# The clock may pass midnight, so the day of a run is read from its save.
+quarantine_day() {
+  sed 's/.*"action":"quarantine","on":"\([^"]*\)".*/\1/' watchlist.json
 }
+
+stet run >output || fail "the job failed with no save"
+example job-output >shown
+[ "$(cat output)" = "$(sed "s/2027-01-07/$(quarantine_day)/" shown)" ] || fail "README.md shows other output"
+[ "$(ls letters)" = scale-7-notify_owner.txt ] || fail "the job should only write to the sample's owner"
+rm -r letters
 
 # Runs the job on a save with one name misspelled, by leaving off its last letter unless $3 is given.
 expect_refused() {
@@ -36,9 +38,7 @@ save='{"instruments":{
 
 echo "$save" >watchlist.json
 ./job >output 2>&1 || fail "the job refused a good save"
-
-# The clock may have passed midnight, so the day of that run is read from its save.
-today=$(sed 's/.*"action":"quarantine","on":"\([^"]*\)".*/\1/' watchlist.json)
+today=$(quarantine_day)
 [ "$(cat output)" = "Quarantining b
 b quarantine succeeded
 b has been in quarantine since $today, and is not ready for release" ] || fail "the job should only quarantine b, which is past the deadline"

@@ -1,20 +1,15 @@
 #!/bin/sh
-# Checks that README.md's recovery is the one that's tested in demo/, and runs it on a save.
+# Checks that README.md's recovery is the one that's tested in demo/, builds it as README.md says
+# to, and runs it on a save.
 set -eu
 
-folder=$PWD/tmp/readme_recovery
-rm -rf "$folder"
-mkdir -p "$folder"
-awk '/^```/ { block += 1; next } block == 3' README.md | sed 's|lab/recall|recall|' >"$folder/main.stet"
-diff demo/recovery.stet "$folder/main.stet"
-stet build "$folder/main.stet" --dev -o "$folder/recovery"
-cd "$folder"
-
-fail() {
-  echo "$1" >&2
-  cat output >&2
-  exit 1
-}
+. test/readme.sh
+enter_new_project
+mkdir src/recovery
+example recovery >src/recovery/main.stet
+example recovery-limits >>package.stet
+sed 's|lab/recall|recall|' src/recovery/main.stet | diff "$package/demo/recovery.stet" -
+stet build src/recovery/main.stet --dev -o recovery
 
 echo '{"keeps_quarantines":true,"instruments":{
   "a":{"due":"2027-03-15","quarantine":{"since":"2072-03-16","due":"2027-03-15"},
@@ -27,7 +22,8 @@ for date in "" tomorrow; do
   cmp -s wrong.json watchlist.json || fail "the recovery changed the save without a date"
 done
 
-./recovery 2027-03-10 >output 2>&1 || fail "the recovery failed"
+example recovery-command >command.sh
+sh command.sh >output || fail "the recovery failed"
 [ "$(cat output)" = "a starts again: unlock it" ] || fail "the recovery should only name a"
 if grep -q 2072 watchlist.json; then fail "the save still has the wrong day"; fi
 grep -q 2027-03-02 watchlist.json || fail "the save has lost b's notice"
