@@ -16,15 +16,30 @@
 13. A refused call changes nothing and calls no handler.
 
 ## Other rules
-- Instrument ids are compared exactly, so `Scale` isn't `scale`. Removing an id that isn't watched fails.
-- `ids` and `run_due` take the instruments in the order that they were watched, even after a restart. One that's removed and watched again goes last.
-- A ladder can't have the same action twice, or quarantine without the owner's notice before it. It needn't have either. A custom step is never taken for one of the package's own, whatever its name.
+
+### The watchlist
+- Instrument ids are compared exactly, so `Scale` isn't `scale`. An id that isn't watched is an error for `record_calibration`, `record_release` and `remove`, but `run_next` just returns none.
+- An instrument that's removed and watched again goes last in the order.
+- A calibration is refused for an unknown id, then if it's no newer than the instrument's last, and then if it isn't for the current due date, which that error gives.
+- A calibration settles the due date that it's for, the earlier ones that the instrument has had since it was watched, and any on or before its own day. It settles no other, since a lab may shorten an interval, or return to a later date that it withdrew.
+- A save can't be read if it has a quarantine with no notice before it, the same step done twice, steps whose days go backward, a step that succeeded on or before the due date, or a release as a step.
+
+### Steps
+- A ladder can't have the same action twice, `:release` as a step, or quarantine without the owner's notice before it. It needn't have a notice or a quarantine. A custom step is never taken for one of the package's own, whatever its name.
 - Working days only set a step's first possible day. From then on it runs whenever the ladder is run, even on a weekend or a closure.
 - If the ladder is changed, an instrument goes on from the first step that it hasn't done, even one that was added before steps that it has. If a failing step is dropped, its `failure` stays until the next attempt, calibration or due date.
 - Retries have no limit and no pause of their own.
-- An instrument has one `failure`, which is its latest attempt's. So a quarantine that overtakes a failing step clears or replaces that step's, and if the step fails again, its `since` starts again.
-- A calibration stops the ladder whether it's early or late, and clears the instrument's `failure`. A failed release is kept apart from that, so neither a calibration nor a new due date clears it.
-- To undo a calibration that was recorded by mistake, remove the instrument and watch it again.
-- A ladder with a release handler releases whatever is ready, even if it has no quarantine step, or no steps at all.
+- An instrument has one `failure`, which is its latest attempt's, and which a calibration or a new due date clears. So a quarantine that overtakes a failing step clears or replaces that step's, and if the step fails again, its `since` starts again.
+- If the notice succeeds on or after the deadline's day, `run_due` quarantines the instrument in the same run.
+- `next_step` reports quarantine if the deadline's day ties with the day of the step whose turn it is. If that step's day is earlier, it reports the step, though a run from the deadline on still takes quarantine first. It never reports a release.
+- `FutureSuccess` names the first such instrument in the watchlist's order, and the day of its latest success. `run_next` looks only at its own instrument.
+
+### Quarantine
+- A release has no delay, and runs even on a closed day. A ladder with a release handler releases whatever is ready, even if it has no steps at all.
+- A calibration counts toward a release even if it's dated before the quarantine, as certificates arrive late. One that's dated in the future doesn't hold up a release by hand.
+- A save that says `is_recalibrated` is false keeps its instrument from being ready, even if the quarantine's due date is settled.
+- A failed release is listed with its latest reason until the instrument is released or its quarantine step succeeds again. Neither a calibration nor a new due date clears it.
+- A release by hand needs no calibration, calls no handler and leaves the ladder's progress alone. It fails with `:unknown_instrument`, then `:not_in_quarantine`, then `:overdue`, and then `:before_quarantine`, which gives the earliest day that it may have.
 - A released instrument is quarantined again if a ladder reaches that step again. That quarantine has a new first day.
-- A calibration that's dated in the future holds up a release until that day, but staff can release the instrument by hand.
+- In a save from before quarantines were kept, an instrument with a quarantine among its done steps is in quarantine from that step's day. It counts as calibrated since then only if its current due date is settled.
+- If an older save has forgotten the quarantine step's last success, a release by hand is too early if it's before the first day in quarantine, or on or before the due date for which that step last succeeded.

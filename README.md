@@ -1,8 +1,8 @@
 # recall
 
-A Stet package that chases instruments which are past their calibration due date. You list the steps of a recall ladder, such as notifying the owner, copying the manager and quarantining the instrument, each with a handler and a delay in lab working days. The package runs the steps that are due, retries those that fail, and stops when a calibration is recorded. It lists the instruments that are in quarantine, and releases each once it's calibrated.
+This Stet package helps a testing lab chase instruments that are past their calibration due date. You list the steps of a *ladder*, such as notifying the owner, copying the manager and quarantining the instrument, and give each a handler and a delay in lab working days. You keep your instruments on a *watchlist*. Each day the package runs the steps that are due and retries those that failed. It stops when a calibration is recorded, and then releases the instrument from quarantine.
 
-## Using it
+## Running the daily job
 
 Make a project, and add the package to it. Put this folder's full path in place of `PATH/TO/recall`.
 
@@ -89,65 +89,105 @@ scale-7 quarantine succeeded
 scale-7 has been in quarantine since 2027-01-07, and is not ready for release
 ```
 
-demo/main.stet plays out two weeks, with a closure, a retry and a calibration. To see it, run `stet run demo/main.stet`.
+To watch two weeks play out, with a closure, a retry and a calibration, run `stet run demo/main.stet` in this package's folder.
+
+## How it works
+
+**Steps run in order.** The first step's delay counts from the day after the due date, and each later one's counts from the latest success. A step that fails holds up that instrument's later steps, and is retried on the next run.
+
+**A deadline brings quarantine forward.** Once an instrument has been overdue for that many working days, and its owner's notice has succeeded, quarantine goes ahead of any step that's waiting or failing.
+
+**A calibration settles a due date,** which stops the ladder until you give the next one. Record the calibration first, since it has to name the current due date. If you've given the next one already, watch the old one again. To enter a past calibration, watch the date that was due then, record the calibration, and then watch the real due date.
+
+**A quarantine lasts until it's released.** An instrument is *ready* once a calibration has settled the due date that it was quarantined for, unless its latest calibration is dated in the future or it's overdue again. Every run calls the release handler for each one that's ready. Staff can also release one by hand if it isn't overdue, so to grant an extension, `watch` the new due date first.
+
+**Saving is your job.** Save the watchlist after every change, and read it with `json.decode_saved`. The ladder and its deadline aren't saved. Whatever ran since the last save runs again after a crash, so make handlers safe to repeat. A `Job` only equals its own retries, so its `id`, `action`, `due` and `ladder_number` together make an idempotency key.
 
 | Call | What it does |
 |-|-|
 | `Calendar.new(closures)`, `declare_closure(day)` | Makes Monday to Friday the working days, apart from these dates. A ladder's is `ladder.calendar`. |
 | `calendar.add_working_days(start, n)` | Counts the start and not the result, so Friday + 1 and Saturday + 0 are both Monday. |
 | `ladder.add_step(action, delay, handler)` | Adds `:notify_owner`, `:copy_manager`, `:quarantine` or your own `:custom("name")`. |
-| `ladder.set_deadline(working_days)` | Has quarantine go first once an instrument has been overdue for that long. Setting it again replaces it. |
-| `ladder.add_release_handler(handler)` | Adds the handler that unlocks an instrument. A second is refused. |
-| `ladder.run_due(edit watchlist, today)` | Runs every step that's due and every release that's ready, and returns each attempt with its outcome. |
-| `ladder.run_next(edit watchlist, id, today)` | Runs at most one step or release, for one instrument. |
+| `ladder.set_deadline(working_days)` | Sets the deadline, or replaces it. |
+| `ladder.add_release_handler(handler)` | Adds the one handler that unlocks an instrument, whose jobs have the action `:release`. Without it, those that are ready wait. |
+| `ladder.run_due(edit watchlist, today)` | Runs every step that's due and every release that's ready, and returns the attempts. |
+| `ladder.run_next(edit watchlist, id, today)` | Runs at most one step or release, so that you can save between them. |
 | `ladder.next_step(instrument)` | Says which step is next and on what day, without running it. |
-| `watchlist.watch(id, due)` | Adds an instrument, or gives it its next due date. |
-| `watchlist.record_calibration(id, on, due)` | Settles that due date, which stops the instrument's ladder until it's given its next one. |
-| `watchlist.record_release(id, on)` | Records that staff released an instrument by hand. |
-| `watchlist.quarantined(day)` | Lists the instruments now in quarantine, in the order of `ids`. Each row has its `id`, its first day as `since`, whether it `is_ready` on that day, and any `failure` of its release. |
-| `watchlist.get(id)`, `ids()`, `remove(id)` | Reads, lists and forgets instruments. Each has its `due`, `done`, `failure`, `last_calibration`, `quarantine`, `ladder_number` and the `replaced_dues` that aren't settled yet. |
+| `watchlist.watch(id, due)` | Adds an instrument, or gives it another due date, which starts its ladder again. |
+| `watchlist.record_calibration(id, on, due)` | Settles that due date. |
+| `watchlist.record_release(id, on)` | Records a release by hand. |
+| `watchlist.quarantined(day)` | Lists the instruments in quarantine, each with its `id`, its first day as `since`, whether it `is_ready` on that day, and any `failure` of its release. |
+| `watchlist.get(id)`, `ids()`, `remove(id)` | Reads, lists and forgets instruments. Each has its `due` date, its `done` steps and any step's `failure`, among other fields. |
 
-Steps run in order. A delay counts from the day that the step before succeeded, and the first counts from the day after the due date. A step that fails holds up that instrument's later steps, and is retried on the next run.
+NOTES.md has the exact rules.
 
-**A deadline brings quarantine forward.** It's counted like the first step's delay, from the day after the due date. On and after its day, a run takes the quarantine step first, if that hasn't succeeded for this due date, even if its own delay hasn't passed or an earlier step is waiting or failing. If it fails, it's retried, and holds up the other steps. Once it succeeds, the ladder goes on from the first step that it hasn't done, whose delay counts from the latest success. A deadline does nothing on a ladder with no quarantine step, and isn't saved.
+## What's proved
 
-- **It never overtakes the owner's notice.** Until that has succeeded, the ladder runs and reports as if it had no deadline, so a notice that keeps failing keeps the instrument in use. Watch for that in its `failure`. If the notice succeeds on or after the deadline's day, `run_due` quarantines the instrument in the same run.
-- After the notice, `next_step` reports a quarantine that's still to come, on the deadline's day, unless the step whose turn it is has an earlier day. Then it reports that step, though a run from the deadline on still takes the quarantine first.
+- **Working days.** Adding n working days gives a working day, with exactly n working days from the start up to it, unless that would be after the year 9999.
+- **The notice.** The quarantine handler is never called until the owner's notice has succeeded, for that instrument and that due date.
+- **Steps.** A step runs only when it's due, and never once it's done. It becomes done when its handler succeeds, and in no other way. If the handler fails, the same step is still due.
+- **Runs.** `run_next` runs the step that's due. `run_due` leaves no step due but those that it tried and that failed, and tries none twice. Both return one attempt for each call of a handler, with its job and outcome.
+- **The deadline.** From its day on, a run takes the quarantine step first, if the notice has succeeded, that step hasn't and the instrument isn't calibrated. At any other time, a run takes just the step that it would take with no deadline. `next_step` reports whichever of the two has the earlier day.
+- **Calibrations.** Once a calibration is recorded, no step runs for that instrument until `watch` gives it another due date. `watch` refuses exactly the due dates that are settled, and they stay settled until the instrument is removed. A calibration never settles a date that's after both its own day and the due date that it's for.
+- **Quarantine.** It begins only when the quarantine step succeeds, and ends only by a successful release, a release by hand or removal. The list has just the instruments that are in quarantine.
+- **Releases.** A run calls the release handler exactly once for each of its instruments that's ready, and for no other. A release by hand is refused exactly if the instrument isn't in quarantine, it's overdue on that day, or the day is known to be before its quarantine step last succeeded.
+- **Jobs.** A step's job has its instrument's id, due date and ladder number, and a release's has those of the ladder that last quarantined it. A new ladder has a higher number than any that its id has had.
+- **A clock that has gone back.** A run fails with `FutureSuccess` exactly when one of its instruments isn't calibrated and has a step that succeeded after `today`.
+- **Refusals.** A refused run calls no handler. It leaves the watchlist as it was, and so does a refused `watch`, `record_calibration`, `record_release` or `remove`.
 
-**A calibration names the due date that it's for.** If that isn't the instrument's current due date, it fails with `:wrong_due_date`, which has the current one, and nothing changes. So record a calibration before you give the next due date. If you've given it already, watch the old date again first. To enter an instrument with a past calibration, watch it with the date that was due then, record the calibration, and then watch it with its real due date.
+The proofs are about the watchlist and the dates that you pass in, and what they say a run does is for one that isn't refused. They follow a step or a release as far as the line that calls its handler, and assume that the handler returns or fails, and doesn't run a ladder itself.
 
-The due date that you name is believed, however long before it the calibration was, and a settled date is never chased. So take it from the calibration's own record, and don't just pass the instrument's `due` back.
+It's also proved that the package never makes an impossible history of steps, such as a quarantine with no notice before it. A save is checked for those as it's read.
 
-**A calibration also settles earlier due dates:** each one that the instrument has had since it was watched, if it's before the one that the calibration is for. `watch` refuses a settled date, and any on or before a calibration, so a stale register row can't bring one back. Nothing else is settled, since a lab may shorten an interval or return to a later date that it withdrew. So a stale row with such a later date, or with a date that the package was never given, does start a ladder. A save that has no `replaced_dues` opens with no replaced dates known.
+## What's only tested
 
-**An instrument is in quarantine** from the day that its quarantine step succeeds, until it's released or removed. A new due date, a calibration, a changed ladder or a restart doesn't end that, and if the step succeeds again, the earlier of the two days is its first. It's *ready* for release on a day when all of these hold:
+- Each step and release calls the handler that was added for it, and that handler's failure is passed on.
+- The ids, the quarantine list and a run's attempts are in the order that the instruments were watched, and the list has none twice.
+- A watchlist reads back as it was saved, and an older save still opens.
+- The two programs on this page build and run as described, and the job refuses a save with a misspelled name.
+- Each call, and the recovery below, stays quick with 300,000 instruments.
 
-- A calibration has been recorded since its quarantine step last succeeded. It may be dated before that, as certificates arrive late.
-- A calibration has settled the due date for which that step last succeeded. So last year's certificate isn't enough.
-- Its latest calibration is dated that day or earlier.
-- It isn't overdue. It's overdue when the day is after its due date, and no calibration has settled that date.
+The tests also compare the package with simple models, over generated histories of closures, deadlines, failures, calibrations, stale due dates, removals, restarts and wrong clocks.
 
-**Every run releases the instruments that are ready,** with no delay, even on a closed day. With no release handler, they wait. The `Job` has the action `:release`, which `add_step` refuses, and the due date and ladder number for which the quarantine step last succeeded, so it's the same on every retry. If the handler fails, the instrument stays in quarantine, and each later run tries again while it's ready. The list has the earliest day of failure and the latest reason, until it's released or its quarantine step succeeds again.
+## Limits
 
-**A release by hand** needs no calibration, calls no handler and leaves the ladder's progress alone. It fails with `:unknown_instrument`, then `:not_in_quarantine`, then `:overdue` if the instrument is overdue on the day that you give, and then `:before_quarantine` if that's before the day that the quarantine step last succeeded, whatever the due date was then or is now. That error gives the day. To grant an extension, `watch` the new due date first. An older save has forgotten that day if the instrument had been given another due date. Then the later of its first day in quarantine and the day after the due date for which the step last succeeded is used instead.
+**Handlers and runs**
 
-**The list can't have a quarantine that's been forgotten:**
+- A notice that keeps failing keeps the instrument in use, even past the deadline, and so does a failing step before the notice. Watch for that in its `failure`.
+- If a handler locks an instrument but its reply is lost, or the job crashes before it saves, the package doesn't know of the lock. A calibration before the retry then leaves the instrument locked, and on no list.
+- A handler that panics ends the run before it's saved. If it does so every time, earlier instruments' steps are repeated, and later instruments are never reached.
+- A loop over `run_next` has to stop at a failure, or it retries forever.
+- A huge deadline is slow, since days are counted one by one. With 999,999 days and 1,000 overdue instruments, a run takes about half a minute. For "never", set no deadline.
 
+**Dates are believed**
+
+- A clock that's ahead chases instruments early, and with a deadline, one such run can quarantine every one that isn't calibrated. Later runs only notice if a step succeeded.
+- A calibration settles the due date that you name, however old it is, and can release the instrument. So take that date from the calibration's own record.
+- A calibration that's mistyped as far in the future blocks its correction and the next due date. Only removing the instrument undoes a calibration.
+- A settled due date can't be used again, even after a repair and a new calibration. `watch` refuses it as it would a stale row, and the instrument isn't chased until it has another.
+- A stale row in your register starts a ladder if its date isn't settled. With a deadline, one run can then send the notice and lock a good instrument.
+- Two rows with different due dates for one instrument restart its ladder every day, so its owner is notified on every run.
 - Removing an instrument forgets its quarantine without releasing it, so it stays locked in your register.
-- In a save from before quarantines were kept, an instrument with a quarantine among its done steps is in quarantine from that step's day. It counts as calibrated since then only if its current due date is settled. If it had already been given another due date, the save has forgotten the quarantine, which stays unknown. Nor does such a save know what staff have unlocked, so check the list once against your register.
 
-**A run is refused if the clock has gone back.** If any instrument that isn't calibrated has a step that succeeded after `today`, `run_due` fails with `FutureSuccess`, calls no handler and changes nothing. The error has the first such instrument, and the day of its latest success. `run_next` does the same, but looks only at its own instrument. If this run's date is wrong, mend the clock and run again. If an earlier run's was, see "Recovering from a wrong clock".
+**Saves**
 
-**Saving is your job.** Read a save with `json.decode_saved`, since `json.decode` skips a misspelled name, and so can lose a calibration. If the program crashes or a handler panics before you've saved the watchlist, the steps and releases since the last save run again. So make handlers safe to repeat, with the `Job` as an idempotency key. In a long run, call `run_next` in a loop to save and to record calibrations between steps. Let only one process at a time work on a saved watchlist.
+- Only one process at a time may work on a save. A forged save is believed if its history is possible.
+- Going back to an earlier copy of a save repeats steps and releases, and reuses ladder numbers. A new watchlist reuses them too.
+- The job above starts afresh with its sample, and gives no warning, if its save is missing. It also can't write a letter for a very long id, such as 27 Chinese characters, so that notice always fails.
 
-**A `Job` only equals its own retries.** It has the instrument's `id`, the `action`, the `due` date and a `ladder_number`, and a key needs all four. The number goes up whenever a ladder begins, even if the due date is one that the instrument had before, or it was removed and watched again.
+**Saves from earlier versions**
 
-- The numbers are saved with the watchlist, so save it after a `watch` or a `remove`, before you run. A new watchlist starts them again, and an older copy goes back to the numbers that it had.
-- In a save from before ladders had numbers, every ladder is number 0, and those that begin later are higher. So if you've stored keys with three fields, read them as number 0. If such a ladder has a due date that an earlier one had, clear the earlier one's keys, or `watch` another date and then that one again.
+These still open, and saves.stet lists what each kind lacks.
+
+- One from before replaced due dates were kept doesn't know them, so a calibration may leave them unsettled.
+- One from before quarantines were kept has forgotten any whose instrument had been given another due date, and doesn't know what staff have unlocked. Check the list once against your register.
+- In one from before ladders had numbers, every ladder is number 0, so read your stored keys that way. If such a ladder repeats an earlier one's due date, clear the earlier keys, or `watch` another date and then that one again.
+- One may have forgotten the day that the quarantine step last succeeded. A release by hand can then be dated as early as that could have been.
+- An older save's first day in quarantine is read as it was written, even if a wrong clock gave it.
 
 ## Recovering from a wrong clock
 
-Run this once on the save, with the real date. It starts each ladder again that would have a run refused, in one pass, and takes seconds for 300,000 instruments. It calls no handler, leaves the other instruments alone, and keeps calibrations and settled dates. Check the date, since it takes any later day for a wrong run's.
+If a run fails with `FutureSuccess` and its own date is wrong, mend the clock and run again. If an earlier run's date was wrong, run this program once. It restarts each ladder that would have a run refused, calls no handler, and keeps calibrations and settled dates.
 
 In the daily job's project, add these lines to the end of package.stet:
 
@@ -231,75 +271,6 @@ Run it from the project's folder, with today's date in place of this one:
 stet run src/recovery/main.stet -- 2027-03-10
 ```
 
-- The wrong run's handlers did run, so withdraw any notice that shouldn't have been sent, and unlock the instruments that this tells you to. It has taken those off the quarantine list.
-- An instrument that was in quarantine before the wrong run stays there. If that run quarantined it again, that's still its last quarantine, so it isn't ready until that due date is settled, and can't be released by hand on an earlier day.
-- An older save's first day in quarantine is read as it was written, even if a wrong clock gave it.
-- An instrument that has been calibrated or given another due date since the wrong run doesn't have a run refused, so it stays on the list until it's released.
+Check that date, since the program takes any later day for a wrong run's. The wrong run's handlers did run, so withdraw any notice that shouldn't have been sent, and unlock the instruments that the program tells you to. It has taken those off the quarantine list.
 
-## What's proved
-
-**Working days**
-
-- Adding n working days gives a working day, with exactly n working days from the start up to it. It gives none only if that would be after the year 9999.
-
-**Steps**
-
-- The quarantine handler is never called until the owner's notice has succeeded, for that instrument and that due date.
-- A step runs only when it's due, and never once it's done. It's due when the instrument is overdue, the steps before it are done and its delay has passed, unless a deadline puts quarantine first.
-- A step becomes done when its handler succeeds, and in no other way. The next step's delay counts from that day. If the handler fails, the same step is still due.
-- `run_next` runs the step that's due, if there is one. The attempt that it returns, and the instrument's `failure`, say how that ended. A step that keeps failing is dated from the earliest day that it failed.
-- `run_due` leaves no step due but those that it tried and that failed, so every run retries a failed step that's due. It tries none twice. It returns one attempt for each call of a handler, with that call's job and outcome.
-
-**Jobs**
-
-- A step's job has its instrument's id, due date and ladder number. A release's has those of the ladder that last quarantined it.
-- A ladder keeps its number, and one that begins has a higher number than any that its id has had, even before a removal.
-
-**Calibrations**
-
-- Once a calibration is recorded, no step runs for that instrument until `watch` gives it another due date.
-- A calibration is refused exactly if the id is unknown, it's no newer than the last or it isn't for the current due date. The error is the first of those that fits.
-- `watch` keeps the last calibration, and refuses exactly the due dates that are settled. A calibration settles the date that it's for, the earlier ones that the instrument has had, and any on or before its own day. They stay settled until the instrument is removed.
-- A calibration never stops the ladder of a later due date than the one that it's for, unless that date is on or before the day of the calibration.
-
-**The deadline**
-
-- The deadline's day is the first overdue day plus the deadline's working days.
-- From that day on, a run takes the ladder's quarantine step first, and `run_due` always tries it. That's provided that the notice has succeeded, the quarantine step hasn't and the instrument isn't calibrated.
-- At any other time, a run takes just the step that it would take with no deadline. So a step that's overtaken still has its turn.
-- `next_step` reports the step whose turn it is, or such a quarantine if the deadline's day is no later. It never reports a release.
-
-**Quarantine and release**
-
-- A quarantine begins only when the quarantine step succeeds. Its first day changes only if that step succeeds on an earlier one. It ends only by a successful release, a release by hand or removal. So once released, an instrument isn't released again until that step succeeds again.
-- The release handler is never called until the due date for which the instrument was last quarantined is settled.
-- A run calls the release handler exactly once for each of its instruments that's ready, and for no other. A success ends the quarantine, and a failure is kept with its earliest day and latest reason.
-- A release by hand is refused exactly if the id is unknown, the instrument isn't in quarantine, it's overdue on that day or the day is too early, with the first of those errors that fits. Otherwise it ends the quarantine, and changes nothing else.
-- A day is too early if it's before the quarantine step last succeeded, and the error gives that day. If an older save had forgotten it, a day is too early if it's before the first day in quarantine, or on or before the due date for which the step last succeeded.
-- The quarantine list has just the instruments that are in quarantine, each with its first day, whether it's ready and its failure.
-
-**Refusals**
-
-- A run is refused exactly when one of its instruments isn't calibrated and has a step that succeeded after `today`. The error has the first of them in the order of `ids`, and the day of its latest success.
-- A refused run calls no handler, so the rules above on what a run does are for one that isn't refused. It leaves the watchlist as it was, and so does a refused `watch`, `record_calibration`, `record_release` or `remove`.
-
-The proofs stop here:
-
-- They follow a step or a release as far as the one line that calls its handler. They assume that a handler returns or fails, and doesn't run a ladder itself.
-- They're about the watchlist that you pass in. A step can run again if you load an older save, change the due date and change it back, or remove the instrument and watch it again. A release can run again if you load an older save.
-- They trust the dates that you give, including `today`, the day of a release by hand and the due date that a calibration names. A clock that's ahead is only noticed by a later run, and only if a step succeeded while it was wrong. By then, a deadline may have quarantined every instrument that isn't calibrated.
-
-## What's checked at run time
-
-A saved watchlist is refused as it's read if it has a quarantine step with no notice before it, the same step done twice, steps whose days go backward, a step that succeeded on or before the due date, or a release as a step. It's proved that the package never makes such a history. A forged one that keeps these rules is believed.
-
-## What's only tested
-
-- That each step calls the handler that it was added with, that a release calls the first release handler, and that the handler's failure is passed on.
-- The order of `ids`, of the quarantine list, and of the attempts that `run_due` returns, and that the list has no instrument twice.
-- That a watchlist reads back as it was saved, and that an older save still opens, with its quarantines.
-- That the job above refuses a save with a name that it doesn't know, runs no step and leaves the file as it is.
-- All that's said of the recovery from a wrong clock.
-- That each call, and that recovery, stays quick with 300,000 instruments.
-
-The tests also compare the ladder with a simple model, over generated months of closures, deadlines, failures, calibrations and releases, and compare the refused due dates with a plain list of calibrations and due dates. Over generated histories with stale rows, removals, restarts and wrong clocks, they compare every pair of jobs, try a release by hand on every day, and check the first day of each quarantine and failure.
+Two kinds of instrument stay on the list until they're released. One was calibrated or given another due date after the wrong run. The other was really in quarantine before it. If the wrong run quarantined that one again, it isn't ready until that due date is settled, and can't be released by hand on an earlier day.
