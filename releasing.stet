@@ -6,6 +6,7 @@ part of recall
 // instrument has a step that's due, so one that's ready has nothing else to run.
 fn Ladder.run_release(self, edit watchlist: Watchlist, id: Str, today: Date) -> Attempt?
     uses tasks {
+  // These claims serve the proofs of `run_next` and `run_due`, which state the rules on releases.
   claim call_releaser.calls.size == if @owes_release(old watchlist, id, today) { 1 } else { 0 }
   claim before call_releaser(job, _) { job.id == id and is_ready_job(job, old watchlist, today) }
   claim (result is not none) == @owes_release(old watchlist, id, today)

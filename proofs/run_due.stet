@@ -18,8 +18,8 @@ spec fn accounts_for_calls(
     and tracks_quarantines(earlier, later, today)
 }
 
-// These instruments need no more from this run. A failure or a release ends an instrument's turn,
-// so no other has had either.
+// These instruments need no more from this run. No other has had a step fail or a release tried,
+// since either one finishes an instrument.
 spec fn Ladder.has_finished(
   self,
   ids: [Text],
